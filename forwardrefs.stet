@@ -16,6 +16,23 @@ Duplicate<K: Shown, L: Shown> is Shown {
   fn text(self) -> Text { "{@key} is defined at {@first}, and again at {@second}" }
 }
 
+// A key that was asked for but isn't defined, with every place that asked for it.
+pub data Missing<K, L> { key: K, places: List<L> }
+
+// Why a table couldn't finish.
+pub data Unresolved<K, L> { missing: List<Missing<K, L>> }
+
+Unresolved<K: Shown, L: Shown> is Shown {
+  fn text(self) -> Text {
+    @missing
+      .map(missing => {
+        places = missing.places.map(place => "{place}").join(", ")
+        "{missing.key} isn't defined, but is used at {places}"
+      })
+      .join("; ")
+  }
+}
+
 type Definition<V, L> { value: V, at: L }
 type Slot<K, V, L> { definition: Definition<V, L>? = none, uses: List<Use<K, L>> = [] }
 
@@ -53,4 +70,33 @@ pub fn Table.defined_at(self, key: K) -> read L? { @slots.get(key)?.definition?.
 // Returns every place that has asked for a key, in the order that they were recorded.
 pub fn Table.uses(self, key: K) -> [Use<K, L>] {
   if @slots.get(key) is some(slot) { slot.uses } else { [] }
+}
+
+// Returns the keys that have been asked for but aren't defined yet. The keys are sorted, and so are
+// each one's places. It looks at every key.
+pub fn Table.missing(self) -> List<Missing<K, L>> {
+  var missing = List<Missing<K, L>>()
+  for key, slot in @slots {
+    if slot.definition is none {
+      missing.push(Missing { key, places: slot.uses.map(use => use.at).sorted() })
+    }
+  }
+
+  missing.sort_with((a, b) => a.key < b.key)
+  missing
+}
+
+// Returns every key's value, sorted by key, or fails if any key is missing.
+pub fn Table.finish(take self) -> Map<K, V> fails Unresolved<K, L> {
+  missing = @missing()
+  if not missing.is_empty() { fail Unresolved { missing } }
+
+  var entries = List<(K, V)>()
+  for (key, slot) in take @slots.into_list() {
+    definition = take slot.definition else panic("no key is missing")
+    entries.push((key, take definition.value))
+  }
+
+  entries.sort_with((a, b) => a.0 < b.0)
+  Map.of_pairs(entries)
 }
