@@ -1,7 +1,15 @@
 // A write-once map whose keys can be used before they're defined, for importers and document
 // builders that meet a reference before the thing that it names.
+//
+// An entry is complete once it and everything that it leads to are defined. `define` announces the
+// entries that it completes, and `finish` gives the whole map or the keys that are missing.
 
 pub module
+
+import ./completion { Tracker }
+
+// A key is `:undefined`, or `:waiting` for something that it leads to, or `:complete`.
+pub type Status = completion.Status
 
 // A key that a value refers to, and where it does so.
 pub data Mention<K, L> { key: K, at: L }
@@ -39,27 +47,65 @@ type Slot<K, V, L> { definition: Definition<V, L>? = none, uses: List<Use<K, L>>
 // Maps keys of type K to values of type V. L is whatever stands for a location, such as a line
 // number or a (file, line) pair.
 pub type Table<K: Key + Ordered + Copy + Owned, V: Owned, L: Ordered + Copy + Owned> {
-  // A key gets its slot when it's first used or defined.
+  // A key gets its slot when it's first used or defined. The slot's position is its tracker node.
   slots: Map<K, Slot<K, V, L>>,
+  tracker: Tracker,
 }
 
-pub fn Table.new() -> Table<K, V, L> { Table { slots: Map() } }
+pub fn Table.new() -> Table<K, V, L> { Table { slots: Map(), tracker: Tracker.new() } }
 
-// Records a use of a key from outside any definition. The key needn't be defined yet.
-pub fn Table.use(edit self, key: K, take at: L) {
-  @slots.get_or_insert(key, Slot {}).uses.push(Use { at })
+// Records a use of a key from outside any definition. The key needn't be defined yet. It returns
+// the key's status, since one that's already complete won't be announced again.
+pub fn Table.use(edit self, key: K, take at: L) -> ignorable Status {
+  node = @record(key, Use { at })
+  @tracker.status(node)
 }
 
 // Gives a key its value, which refers to the keys in `mentions`. If the key already has a value, it
 // fails and changes nothing.
-pub fn Table.define(edit self, key: K, take value: V, take at: L, mentions: [Mention<K, L>] = [])
-    fails Duplicate<K, L> {
+//
+// It returns the keys of the entries that have just become complete, in groups. The keys in a group
+// all lead to each other, and are sorted. A group comes after all the others that it leads to.
+pub fn Table.define(
+  edit self,
+  key: K,
+  take value: V,
+  take at: L,
+  mentions: [Mention<K, L>] = [],
+) -> List<List<K>> fails Duplicate<K, L> {
   if @defined_at(key) is some(first) { fail Duplicate { key, first, second: at } }
 
-  @slots.get_or_insert(key, Slot {}).definition = Definition { value, at }
+  node = @node_for(key)
+  @slots.value_at(node).definition = Definition { value, at }
+  var mentioned = List<Size>()
   for mention in mentions {
-    @slots.get_or_insert(mention.key, Slot {}).uses.push(Use { at: mention.at, by: key })
+    mentioned.push(@record(mention.key, Use { at: mention.at, by: key }))
   }
+
+  @tracker.define(node, mentioned).map(group => @sorted_keys(group))
+}
+
+fn Table.node_for(edit self, key: K) -> Size {
+  node = @slots.position_or_insert(key, Slot {})
+  if node == @tracker.size() { @tracker.add() }
+  node
+}
+
+// Adds to a key's uses, and returns its node.
+fn Table.record(edit self, key: K, take use: Use<K, L>) -> Size {
+  node = @node_for(key)
+  @slots.value_at(node).uses.push(use)
+  node
+}
+
+fn Table.sorted_keys(self, nodes: [Size]) -> List<K> {
+  var keys: List<K> = nodes.map(node => copy @slots.key_at(node))
+  keys.sort()
+  keys
+}
+
+pub fn Table.status(self, key: K) -> Status {
+  if @slots.position(key) is some(node) { @tracker.status(node) } else { :undefined }
 }
 
 // Returns a key's value as soon as it's defined, even if what it mentions isn't.
