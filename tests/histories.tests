@@ -1,0 +1,117 @@
+// Runs generated histories through the public interface, and compares it with a plain log of what
+// was accepted.
+import forwardrefs { Duplicate, Mention, Missing, Table, Use }
+import random
+
+// With so few keys and lines, steps often share them.
+type Name = Int where 0 <= it <= 5
+type Line = Int where 0 <= it <= 3
+data Definition { key: Name, value: u8, at: Line, mentions: List<(Name, Line)> }
+type Step = use(Name, Line) | define(Definition)
+type Names = Table<Int, u8, Int>
+
+fn apply(edit table: Names, step: Step) -> List<List<Int>> {
+  match step {
+    :use(key, at) => {
+      table.use(key, at)
+      []
+    }
+    :define(definition) => {
+      mentions = definition.mentions.map(((key, at)) => Mention<Int, Int> { key, at })
+      table.define(definition.key, definition.value, definition.at, mentions)
+    }
+  }
+}
+
+type History { steps: List<Step> = [] }
+
+fn History.definition(self, key: Int) -> Definition? {
+  for step in @steps {
+    if step is :define(definition) and definition.key == key { return definition }
+  }
+
+  none
+}
+
+fn History.uses(self, key: Int) -> List<Use<Int, Int>> {
+  var uses = List<Use<Int, Int>>()
+  for step in @steps {
+    match step {
+      :use(used, at) => if used == key { uses.push(Use { at }) }
+      :define(definition) => for (used, at) in definition.mentions {
+        if used == key { uses.push(Use { at, by: definition.key }) }
+      }
+    }
+  }
+
+  uses
+}
+
+// Starts from the defined keys, and drops any that mentions a key that isn't left.
+fn History.complete_keys(self) -> List<Int> {
+  var keys = all_names().filter(key => @definition(key) is not none)
+  for _ in all_names() {
+    keys = keys.filter(key => {
+      @definition(key) is some(found) and found.mentions.all(((other, _)) => keys.has(other))
+    })
+  }
+
+  keys
+}
+
+fn all_names() -> List<Int> { [0, 1, 2, 3, 4, 5] }
+
+test "every answer follows from the steps that were accepted" (steps: List<Step>) {
+  var table = Names.new(), history = History {}, announced = List<Int>()
+  for step in steps {
+    if step is :define(second) and history.definition(second.key) is some(first) {
+      duplicate = Duplicate<Int, Int> { key: second.key, first: first.at, second: second.at }
+      expect apply(edit table, step) fails duplicate
+    } else {
+      for group in apply(edit table, step) { announced.extend(group) }
+      history.steps.push(step)
+    }
+
+    expect announced.sorted() == history.complete_keys()
+
+    var missing = List<Missing<Int, Int>>(), values = List<(Int, u8)>()
+    for key in all_names() {
+      uses = history.uses(key)
+      expect table.uses(key) == uses
+      expect (table.status(key) == :complete) == announced.has(key)
+      if history.definition(key) is some(definition) {
+        values.push((key, definition.value))
+      } else if not uses.is_empty() {
+        missing.push(Missing { key, places: uses.map(use => use.at).sorted() })
+      }
+    }
+
+    expect outcome(table) == if missing.is_empty() { :map(values) } else { :missing(missing) }
+  }
+}
+
+// A map is compared as a list, so that its order counts too.
+type Outcome = map(List<(Int, u8)>) | missing(List<Missing<Int, Int>>)
+
+fn outcome(take table: Names) -> Outcome {
+  map = table.finish() catch unresolved { return :missing(unresolved.missing) }
+  :map(map.into_list())
+}
+
+// Returns the outcome, and all the groups that were announced, sorted.
+fn run(steps: [Step]) -> (Outcome, List<List<Int>>) {
+  var table = Names.new(), groups = List<List<Int>>()
+  for step in steps { groups.append(apply(edit table, step)) }
+  (outcome(table), groups.sorted())
+}
+
+test "the order of the steps changes neither the outcome nor the groups" (
+  steps: List<Step>,
+  seed: u32,
+) {
+  var defined = Set<Int>(), rng = random.new(seed)
+  accepted = steps.filter(step => step is not :define(definition) or defined.add(definition.key))
+  var shuffled = copy accepted
+  rng.shuffle(edit shuffled)
+  expect run(shuffled) == run(accepted)
+}
