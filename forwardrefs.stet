@@ -52,11 +52,22 @@ pub type Table<K: Key + Ordered + Copy + Owned, V: Owned, L: Ordered + Copy + Ow
   tracker: Tracker,
 }
 
-pub fn Table.new() -> Table<K, V, L> { Table { slots: Map(), tracker: Tracker.new() } }
+pub fn Table.new() -> Table<K, V, L> {
+  claim every key: K { result.get(key) is none and result.uses(key).is_empty() }
+
+  Table { slots: Map(), tracker: Tracker.new() }
+}
 
 // Records a use of a key from outside any definition. The key needn't be defined yet. It returns
 // the key's status, since one that's already complete won't be announced again.
 pub fn Table.use(edit self, key: K, take at: L) -> ignorable Status {
+  claim identical(@uses(key), (old self).uses(key) + [Use { at: old at }])
+  claim every other: K {
+    other == key or identical(@uses(other), (old self).uses(other))
+  }
+
+  claim every other: K { @has_same_definition(old self, other) }
+
   node = @record(key, Use { at })
   @tracker.status(node)
 }
@@ -73,12 +84,38 @@ pub fn Table.define(
   take at: L,
   mentions: [Mention<K, L>] = [],
 ) -> List<List<K>> fails Duplicate<K, L> {
+  // A key is only defined once.
+  claim fails == ((old self).get(key) is not none)
+  claim if (old self).defined_at(key) is some(first) {
+    fails Duplicate(error) and error.key == key and error.first == first and error.second == old at
+  }
+
+  claim if fails { identical(self, old self) }
+  claim if succeeds {
+    identical(@get(key), some(old value)) and @defined_at(key) == old at
+  }
+
+  claim every other: K { other == key or @has_same_definition(old self, other) }
+
+  // Each mention is recorded as a use, and no other use is added or lost.
+  claim if succeeds {
+    every other: K {
+      identical(@uses(other), (old self).uses(other) + uses_among(mentions, other, key))
+    }
+  }
+
   if @defined_at(key) is some(first) { fail Duplicate { key, first, second: at } }
 
   node = @node_for(key)
   @slots.value_at(node).definition = Definition { value, at }
   var mentioned = List<Size>()
-  for mention in mentions {
+  spec before = self
+  for i, mention in mentions {
+    invariant every other: K { @has_same_definition(before, other) }
+    invariant every other: K {
+      identical(@uses(other), before.uses(other) + uses_among(mentions[..i], other, key))
+    }
+
     mentioned.push(@record(mention.key, Use { at: mention.at, by: key }))
   }
 
@@ -93,6 +130,13 @@ fn Table.node_for(edit self, key: K) -> Size {
 
 // Adds to a key's uses, and returns its node.
 fn Table.record(edit self, key: K, take use: Use<K, L>) -> Size {
+  claim identical(@uses(key), (old self).uses(key) + [old use])
+  claim every other: K {
+    other == key or identical(@uses(other), (old self).uses(other))
+  }
+
+  claim every other: K { @has_same_definition(old self, other) }
+
   node = @node_for(key)
   @slots.value_at(node).uses.push(use)
   node
@@ -145,4 +189,19 @@ pub fn Table.finish(take self) -> Map<K, V> fails Unresolved<K, L> {
 
   entries.sort_with((a, b) => a.0 < b.0)
   Map.of_pairs(entries)
+}
+
+// The claims above are written in terms of these definitions, which are never compiled.
+
+pub spec fn Table.has_same_definition(self, other: Table<K, V, L>, key: K) -> Bool {
+  identical(@get(key), other.get(key)) and identical(@defined_at(key), other.defined_at(key))
+}
+
+// The uses of `key` in the definition of `by`.
+pub spec fn uses_among<K: Equal + Copy, L: Copy>(
+  mentions: [Mention<K, L>],
+  key: K,
+  by: K,
+) -> [Use<K, L>] {
+  mentions.filter(mention => mention.key == key).map(mention => Use { at: mention.at, by })
 }
