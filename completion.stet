@@ -29,11 +29,13 @@ pub fn Tracker.size(self) -> Size { @nodes.size }
 
 pub fn Tracker.status(self, node: Size) -> Status { @nodes[node].status }
 
-// Adds an undefined node.
-pub fn Tracker.add(edit self) {
-  @nodes.push(Node { group: @nodes.size })
-  @groups.push(Group {})
-  @waits.add()
+// Adds undefined nodes until there are at least `size`.
+pub fn Tracker.grow_to(edit self, size: Size) {
+  for node in @nodes.size..size {
+    @nodes.push(Node { group: node })
+    @groups.push(Group {})
+    @waits.add()
+  }
 }
 
 // Defines a node, and returns the groups that this completes, each after those that it leads to.

@@ -20,7 +20,7 @@ fn Model.reached(self, start: Size) -> Set<Size> {
 fn expect_agreement(graph: [List<Size>], order: [Size]) {
   var tracker = Tracker.new(), model = Model { mentions: List.filled(graph.size, none) }
   var announced = Set<Size>()
-  for _ in graph { tracker.add() }
+  tracker.grow_to(graph.size)
   for defined in order {
     model.mentions[defined] = graph[defined]
     reached = List.filled_by(graph.size, node => model.reached(node))

@@ -51,6 +51,7 @@ pub type Table<K: Key + Ordered + Copy + Owned, V: Owned, L: Ordered + Copy + Ow
   slots: Map<K, Slot<K, V, L>>,
   tracker: Tracker,
 }
+  claim every _, slot in @slots { slot.definition is not none or not slot.uses.is_empty() }
 
 pub fn Table.new() -> Table<K, V, L> {
   claim every key: K { result.get(key) is none and result.uses(key).is_empty() }
@@ -106,8 +107,6 @@ pub fn Table.define(
 
   if @defined_at(key) is some(first) { fail Duplicate { key, first, second: at } }
 
-  node = @node_for(key)
-  @slots.value_at(node).definition = Definition { value, at }
   var mentioned = List<Size>()
   spec before = self
   for i, mention in mentions {
@@ -119,13 +118,10 @@ pub fn Table.define(
     mentioned.push(@record(mention.key, Use { at: mention.at, by: key }))
   }
 
-  @tracker.define(node, mentioned).map(group => @sorted_keys(group))
-}
-
-fn Table.node_for(edit self, key: K) -> Size {
   node = @slots.position_or_insert(key, Slot {})
-  if node == @tracker.size() { @tracker.add() }
-  node
+  @tracker.grow_to(@slots.size)
+  @slots.value_at(node).definition = Definition { value, at }
+  @tracker.define(node, mentioned).map(group => @sorted_keys(group))
 }
 
 // Adds to a key's uses, and returns its node.
@@ -137,7 +133,8 @@ fn Table.record(edit self, key: K, take use: Use<K, L>) -> Size {
 
   claim every other: K { @has_same_definition(old self, other) }
 
-  node = @node_for(key)
+  node = @slots.position_or_insert(key, Slot {})
+  @tracker.grow_to(@slots.size)
   @slots.value_at(node).uses.push(use)
   node
 }
@@ -165,8 +162,31 @@ pub fn Table.uses(self, key: K) -> [Use<K, L>] {
 // Returns the keys that have been asked for but aren't defined yet. The keys are sorted, and so are
 // each one's places. It looks at every key.
 pub fn Table.missing(self) -> List<Missing<K, L>> {
+  claim every missing in result { @is_missing(missing.key) }
+  claim every key: K {
+    if @is_missing(key) {
+      any missing in result { missing.key == key }
+    }
+  }
+
+  claim every missing in result {
+    missing.places == @uses(missing.key).map(use => use.at).sorted()
+  }
+
+  claim every j in 0..result.size {
+    every i in 0..j { result[i].key < result[j].key }
+  }
+
   var missing = List<Missing<K, L>>()
   for key, slot in @slots {
+    invariant every found in missing { @is_missing(found.key) and not _rest.has(found.key) }
+    invariant missing.all_distinct(found => found.key)
+    invariant every other: K {
+      if @is_missing(other) and not _rest.has(other) {
+        any found in missing { found.key == other }
+      }
+    }
+
     if slot.definition is none {
       missing.push(Missing { key, places: slot.uses.map(use => use.at).sorted() })
     }
@@ -178,20 +198,47 @@ pub fn Table.missing(self) -> List<Missing<K, L>> {
 
 // Returns every key's value, sorted by key, or fails if any key is missing.
 pub fn Table.finish(take self) -> Map<K, V> fails Unresolved<K, L> {
+  claim fails == any key: K { (old self).is_missing(key) }
+  claim if fails Unresolved(error) { error.missing == (old self).missing() }
+  claim if succeeds {
+    every key: K { identical(result.get(key), (old self).get(key)) }
+  }
+
+  claim if succeeds {
+    every j in 0..result.size {
+      every i in 0..j { result.key_at(i) < result.key_at(j) }
+    }
+  }
+
   missing = @missing()
   if not missing.is_empty() { fail Unresolved { missing } }
 
-  var entries = List<(K, V)>()
-  for (key, slot) in take @slots.into_list() {
-    definition = take slot.definition else panic("no key is missing")
-    entries.push((key, take definition.value))
+  var slots = @slots.into_list(), values = Map<K, V>()
+  slots.sort_with((a, b) => a.0 < b.0)
+  spec sorted = slots
+  prove every j in 0..sorted.size {
+    every i in 0..j { sorted[i].0 < sorted[j].0 }
   }
 
-  entries.sort_with((a, b) => a.0 < b.0)
-  Map.of_pairs(entries)
+  for done, (key, slot) in take slots {
+    invariant values.size == done
+    invariant every i in 0..done {
+      values.key_at(i) == sorted[i].0
+        and identical(some(values.value_at(i)), sorted[i].1.definition?.value)
+    }
+
+    definition = take slot.definition else panic("no key is missing")
+    values[key] = take definition.value
+  }
+
+  values
 }
 
 // The claims above are written in terms of these definitions, which are never compiled.
+
+pub spec fn Table.is_missing(self, key: K) -> Bool {
+  @get(key) is none and not @uses(key).is_empty()
+}
 
 pub spec fn Table.has_same_definition(self, other: Table<K, V, L>, key: K) -> Bool {
   identical(@get(key), other.get(key)) and identical(@defined_at(key), other.defined_at(key))
