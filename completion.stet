@@ -14,7 +14,12 @@ import ./forest { Forest }
 pub type Status = undefined | waiting | complete
 
 // `waiters` are the node's children in the forest. Each stands for its whole group.
-type Node { status: Status = :undefined, group: Size, waiters: List<Size> = [] }
+type Node {
+  status: Status = :undefined,
+  group: Size,
+  waiters: List<Size> = [],
+  mentions: ProofOnly<List<Size>> = proof_only([]),
+}
 
 // `pending` has the members' mentions that may still hold the group back. It waits on the last.
 type Group { members: List<Size> = [], pending: List<Size> = [] }
@@ -22,8 +27,49 @@ type Group { members: List<Size> = [], pending: List<Size> = [] }
 // Nodes are numbered from 0, in the order that they're added. Each begins in the group that has its
 // own number.
 pub type Tracker { nodes: List<Node>, groups: List<Group>, waits: Forest }
+  claim @groups.size == @nodes.size
+  claim every node in @nodes { node.group < @nodes.size }
+  claim every node in @nodes {
+    every mention in node.mentions { mention < @nodes.size }
+  }
+  claim every node in @nodes {
+    every waiter in node.waiters { waiter < @nodes.size and @nodes[waiter].status != :undefined }
+  }
 
-pub fn Tracker.new() -> Tracker { Tracker { nodes: [], groups: [], waits: Forest.new() } }
+  // An undefined node's group is kept free for it.
+  claim every n, node in @nodes {
+    if node.status == :undefined {
+      node.group == n and @groups[n].pending.is_empty() and node.mentions.is_empty()
+    } else {
+      @nodes[node.group].status != :undefined
+    }
+  }
+
+  // The groups list the waiting nodes, once each.
+  claim every g, group in @groups {
+    every member in group.members {
+      member < @nodes.size and @nodes[member].status == :waiting and @nodes[member].group == g
+    }
+  }
+  claim every group in @groups { has_no_repeats(group.members) }
+  claim every n, node in @nodes {
+    if node.status == :waiting { @groups[node.group].members.has(n) }
+  }
+
+  // A mention only stops being pending when it's complete, or is in the same group.
+  claim every node in @nodes {
+    every mention in node.mentions {
+      @nodes[mention].status == :complete
+        or (node.status == :waiting
+          and (@nodes[mention].group == node.group or @groups[node.group].pending.has(mention)))
+    }
+  }
+
+pub fn Tracker.new() -> Tracker {
+  claim result.size() == 0
+
+  Tracker { nodes: [], groups: [], waits: Forest.new() }
+}
 
 pub fn Tracker.size(self) -> Size { @nodes.size }
 
@@ -31,6 +77,8 @@ pub fn Tracker.status(self, node: Size) -> Status { @nodes[node].status }
 
 // Adds undefined nodes until there are at least `size`.
 pub fn Tracker.grow_to(edit self, size: Size) {
+  claim @size() == max(size, (old self).size()) and @only_grew_from(old self)
+
   for node in @nodes.size..size {
     @nodes.push(Node { group: node })
     @groups.push(Group {})
@@ -40,14 +88,32 @@ pub fn Tracker.grow_to(edit self, size: Size) {
 
 // Defines a node, and returns the groups that this completes, each after those that it leads to.
 pub fn Tracker.define(edit self, node: Size, take mentions: List<Size>) -> List<List<Size>> {
-  require @status(node) == :undefined
+  require node < @size() and @status(node) == :undefined
+  proved require every mention in mentions { mention < @size() }
+
+  claim @size() == (old self).size()
+  claim every n in 0..@size() {
+    @mentions(n) == if n == node { old mentions } else { (old self).mentions(n) }
+  }
+
+  claim every n in 0..@size() {
+    (@status(n) == :undefined) == (n != node and (old self).status(n) == :undefined)
+  }
+
+  claim @has_released(result, old self)
 
   @nodes[node].status = :waiting
+  @nodes[node].mentions = proof_only(mentions)
   @groups[node] = Group { members: [node], pending: mentions }
 
   // These are the roots of the forest that are defined, and so have to wait or be released.
   var roots: List<Size> = [node], released = List<List<Size>>()
+  spec start = self
   while roots.pop() is some(root) {
+    invariant @has_same_graph(start)
+    invariant every n in roots { n < @size() and @status(n) != :undefined }
+    invariant @has_released(released, start)
+
     if @next_obstacle(root) is some(obstacle) {
       @waits.link(root, obstacle)
       @nodes[obstacle].waiters.push(root)
@@ -63,7 +129,13 @@ pub fn Tracker.define(edit self, node: Size, take mentions: List<Size>) -> List<
 
 // Returns an incomplete node in another tree that a root's group mentions, if there is one.
 fn Tracker.next_obstacle(edit self, root: Size) -> Size? {
+  proved require root < @size() and @status(root) != :undefined
+  claim @has_same_statuses(old self)
+  claim if result is none { @groups[@nodes[root].group].pending.is_empty() }
+
   while @groups[@nodes[root].group].pending.last() is some(mention) {
+    invariant @has_same_statuses(old self)
+
     group = @nodes[root].group
     if @nodes[mention].status == :complete or @nodes[mention].group == group {
       _ = @groups[group].pending.pop()
@@ -79,8 +151,13 @@ fn Tracker.next_obstacle(edit self, root: Size) -> Size? {
 
 // Merges the groups on the chain of waits that leads from `start` back to the root.
 fn Tracker.merge_cycle(edit self, root: Size, start: Size) {
+  proved require root < @size() and @status(root) != :undefined
+  claim @has_same_statuses(old self)
+
   var node = start
   while @nodes[node].group != @nodes[root].group {
+    invariant @has_same_statuses(old self)
+
     group = @nodes[node].group
     node = @groups[group].pending.last() else panic("a group below a root is waiting on something")
     @merge(group, @nodes[root].group)
@@ -89,9 +166,23 @@ fn Tracker.merge_cycle(edit self, root: Size, start: Size) {
 
 // Always moving the shorter list means that no item moves more than log n times.
 fn Tracker.merge(edit self, a: Size, b: Size) {
+  proved require a < @size() and b < @size() and a != b
+  proved require @status(a) != :undefined and @status(b) != :undefined
+  claim @has_same_statuses(old self)
+
   (small, large) = if @groups[a].members.size < @groups[b].members.size { (a, b) } else { (b, a) }
   var absorbed = replace(edit @groups[small], Group {})
-  for member in absorbed.members { @nodes[member].group = large }
+  for done, member in absorbed.members {
+    invariant @nodes.size == old @nodes.size
+    invariant every n, node in @nodes {
+      identical(node, Node {
+        ..(old @nodes)[n],
+        group: if absorbed.members[..done].has(n) { large } else { (old @nodes)[n].group },
+      })
+    }
+
+    @nodes[member].group = large
+  }
 
   edit kept = @groups[large]
   kept.members.extend(absorbed.members)
@@ -101,13 +192,35 @@ fn Tracker.merge(edit self, a: Size, b: Size) {
 
 // Marks a group's members as complete, and returns them.
 fn Tracker.release(edit self, group: Size) -> List<Size> {
+  proved require group < @size() and @groups[group].pending.is_empty()
+  claim @has_same_graph(old self) and has_no_repeats(result)
+  claim every n in result { n < @size() and (old self).status(n) == :waiting }
+  claim every n in 0..@size() {
+    @status(n) == if result.has(n) { :complete } else { (old self).status(n) }
+  }
+
   Group { members, .. } = replace(edit @groups[group], Group {})
-  for member in members { @nodes[member].status = :complete }
+  for done, member in members {
+    invariant @nodes.size == old @nodes.size
+    invariant every n, node in @nodes {
+      identical(node, Node {
+        ..(old @nodes)[n],
+        status: if members[..done].has(n) { :complete } else { (old @nodes)[n].status },
+      })
+    }
+
+    @nodes[member].status = :complete
+  }
+
   members
 }
 
 // Makes a root of each group that was waiting on these nodes.
 fn Tracker.wake_waiters(edit self, members: [Size], edit roots: List<Size>) {
+  proved require every n in roots { n < @size() and @status(n) != :undefined }
+  claim @has_same_statuses(old self)
+  claim every n in roots { n < @size() and @status(n) != :undefined }
+
   for member in members {
     for waiter in replace(edit @nodes[member].waiters, []) {
       // A waiter that has since joined the member's group was released with it.
@@ -116,4 +229,64 @@ fn Tracker.wake_waiters(edit self, members: [Size], edit roots: List<Size>) {
       roots.push(waiter)
     }
   }
+}
+
+// The claims above are written in terms of these definitions, which are never compiled.
+
+pub spec fn Tracker.mentions(self, node: Size) -> [Size] {
+  require node < @size()
+
+  @nodes[node].mentions
+}
+
+pub spec fn Tracker.only_grew_from(self, before: Tracker) -> Bool {
+  @size() >= before.size() and every n in 0..@size() {
+    if n < before.size() {
+      @status(n) == before.status(n) and @mentions(n) == before.mentions(n)
+    } else {
+      @status(n) == :undefined and @mentions(n).is_empty()
+    }
+  }
+}
+
+// Whether `groups` lists just the nodes that have become complete, once each, with no node before
+// anything that it mentions.
+pub spec fn Tracker.has_released(self, groups: [List<Size>], before: Tracker) -> Bool {
+  @size() == before.size()
+    and (every group in groups {
+      has_no_repeats(group) and every n in group { n < @size() and before.status(n) != :complete }
+    })
+    and (every n in 0..@size() {
+      (@status(n) == :complete)
+        == (before.status(n) == :complete or any group in groups { group.has(n) })
+    })
+    and (every j, later in groups {
+      every i in 0..j {
+        every n in groups[i] { not later.has(n) }
+      }
+    })
+    and (every j, later in groups {
+      every i in 0..j {
+        every n in groups[i] {
+          every m in @mentions(n) { not later.has(m) }
+        }
+      }
+    })
+}
+
+pub spec fn has_no_repeats(nodes: [Size]) -> Bool {
+  every j in 0..nodes.size {
+    every i in 0..j { nodes[i] != nodes[j] }
+  }
+}
+
+spec fn Tracker.has_same_graph(self, other: Tracker) -> Bool {
+  @size() == other.size() and every n in 0..@size() {
+    @mentions(n) == other.mentions(n)
+      and (@status(n) == :undefined) == (other.status(n) == :undefined)
+  }
+}
+
+spec fn Tracker.has_same_statuses(self, other: Tracker) -> Bool {
+  @has_same_graph(other) and every n in 0..@size() { @status(n) == other.status(n) }
 }

@@ -52,6 +52,10 @@ pub type Table<K: Key + Ordered + Copy + Owned, V: Owned, L: Ordered + Copy + Ow
   tracker: Tracker,
 }
   claim every _, slot in @slots { slot.definition is not none or not slot.uses.is_empty() }
+  claim @tracker.size() == @slots.size
+  claim every node in 0..@slots.size {
+    (@tracker.status(node) == :undefined) == (@slots.value_at(node).definition is none)
+  }
 
 pub fn Table.new() -> Table<K, V, L> {
   claim every key: K { result.get(key) is none and result.uses(key).is_empty() }
@@ -68,6 +72,7 @@ pub fn Table.use(edit self, key: K, take at: L) -> ignorable Status {
   }
 
   claim every other: K { @has_same_definition(old self, other) }
+  claim @has_same_graph(old self) and result == @status(key)
 
   node = @record(key, Use { at })
   @tracker.status(node)
@@ -105,23 +110,75 @@ pub fn Table.define(
     }
   }
 
-  if @defined_at(key) is some(first) { fail Duplicate { key, first, second: at } }
-
-  var mentioned = List<Size>()
-  spec before = self
-  for i, mention in mentions {
-    invariant every other: K { @has_same_definition(before, other) }
-    invariant every other: K {
-      identical(@uses(other), before.uses(other) + uses_among(mentions[..i], other, key))
+  claim if succeeds {
+    every other: K {
+      @refers_to(key, other) == mentions.any(mention => mention.key == other)
     }
-
-    mentioned.push(@record(mention.key, Use { at: mention.at, by: key }))
   }
 
+  claim every a: K {
+    every b: K { a == key or @refers_to(a, b) == (old self).refers_to(a, b) }
+  }
+
+  // It announces just the entries that have become complete, and they stay complete.
+  claim if succeeds {
+    every other: K {
+      result.any(group => group.has(other))
+        == (@is_complete(other) and not (old self).is_complete(other))
+    }
+  }
+
+  claim every other: K {
+    if (old self).is_complete(other) { @is_complete(other) }
+  }
+
+  // No key is announced twice, or before one that it refers to.
+  claim if succeeds {
+    every group in result { is_ascending(group) }
+  }
+
+  claim if succeeds {
+    every j, later in result {
+      every earlier in result[..j] {
+        every a in earlier {
+          every b in later { a != b and not @refers_to(a, b) }
+        }
+      }
+    }
+  }
+
+  if @defined_at(key) is some(first) { fail Duplicate { key, first, second: at } }
+
+  mentioned = @record_all(mentions, key)
   node = @slots.position_or_insert(key, Slot {})
   @tracker.grow_to(@slots.size)
   @slots.value_at(node).definition = Definition { value, at }
-  @tracker.define(node, mentioned).map(group => @sorted_keys(group))
+  groups = @tracker.define(node, mentioned)
+  groups.map(group => @sorted_keys(group))
+}
+
+// Records the uses in a definition, and returns their nodes.
+fn Table.record_all(edit self, mentions: [Mention<K, L>], by: K) -> List<Size> {
+  claim @has_same_graph(old self) and every key: K { @has_same_definition(old self, key) }
+  claim every key: K {
+    identical(@uses(key), (old self).uses(key) + uses_among(mentions, key, by))
+  }
+
+  claim @has_nodes(mentions, result)
+
+  var nodes = List<Size>()
+  for done, mention in mentions {
+    invariant @has_same_graph(old self) and every key: K { @has_same_definition(old self, key) }
+    invariant every key: K {
+      identical(@uses(key), (old self).uses(key) + uses_among(mentions[..done], key, by))
+    }
+
+    invariant @has_nodes(mentions[..done], nodes)
+
+    nodes.push(@record(mention.key, Use { at: mention.at, by }))
+  }
+
+  nodes
 }
 
 // Adds to a key's uses, and returns its node.
@@ -132,6 +189,7 @@ fn Table.record(edit self, key: K, take use: Use<K, L>) -> Size {
   }
 
   claim every other: K { @has_same_definition(old self, other) }
+  claim @has_same_graph(old self) and result < @slots.size and @slots.key_at(result) == key
 
   node = @slots.position_or_insert(key, Slot {})
   @tracker.grow_to(@slots.size)
@@ -140,12 +198,24 @@ fn Table.record(edit self, key: K, take use: Use<K, L>) -> Size {
 }
 
 fn Table.sorted_keys(self, nodes: [Size]) -> List<K> {
+  claim every node in nodes { node < @slots.size and result.has(@slots.key_at(node)) }
+  claim every key in result { @slots.position(key) is some(node) and nodes.has(node) }
+  claim if completion.has_no_repeats(nodes) { is_ascending(result) }
+
   var keys: List<K> = nodes.map(node => copy @slots.key_at(node))
   keys.sort()
   keys
 }
 
 pub fn Table.status(self, key: K) -> Status {
+  claim (result == :undefined) == (@get(key) is none)
+  claim (result == :complete) == @is_complete(key)
+
+  // All that a complete entry refers to is complete too, and so is defined.
+  claim every other: K {
+    if result == :complete and @refers_to(key, other) { @is_complete(other) }
+  }
+
   if @slots.position(key) is some(node) { @tracker.status(node) } else { :undefined }
 }
 
@@ -251,4 +321,33 @@ pub spec fn uses_among<K: Equal + Copy, L: Copy>(
   by: K,
 ) -> [Use<K, L>] {
   mentions.filter(mention => mention.key == key).map(mention => Use { at: mention.at, by })
+}
+
+// Whether the definition of `key` mentions `other`.
+pub spec fn Table.refers_to(self, key: K, other: K) -> Bool {
+  @slots.position(key) is some(from)
+    and @slots.position(other) is some(to)
+    and @tracker.mentions(from).has(to)
+}
+
+pub spec fn Table.is_complete(self, key: K) -> Bool {
+  @slots.position(key) is some(node) and @tracker.status(node) == :complete
+}
+
+pub spec fn is_ascending<K: Ordered>(keys: [K]) -> Bool {
+  every j in 0..keys.size {
+    every i in 0..j { keys[i] < keys[j] }
+  }
+}
+
+// Whether the only change to the tracker is that it has more undefined nodes.
+pub spec fn Table.has_same_graph(self, before: Table<K, V, L>) -> Bool {
+  @tracker.only_grew_from(before.tracker)
+    and every node in 0..before.slots.size { @slots.key_at(node) == before.slots.key_at(node) }
+}
+
+spec fn Table.has_nodes(self, mentions: [Mention<K, L>], nodes: [Size]) -> Bool {
+  nodes.size == mentions.size and every i, node in nodes {
+    node < @slots.size and @slots.key_at(node) == mentions[i].key
+  }
 }

@@ -34,7 +34,8 @@ test "a second definition reports both locations, and changes nothing" {
     second: 7,
   }
 
-  expect table == before
+  expect table.slots == before.slots and table.tracker.size() == before.tracker.size()
+  expect table.status("intro") == :complete
 }
 
 expect "{Duplicate { key: "intro", first: 1, second: 7 }}"
