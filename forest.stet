@@ -4,36 +4,94 @@
 // Each tree is divided into paths that run away from its root. Each path is kept as a splay tree,
 // with the nodes that are nearer the root on the left.
 
+part proofs/forest
+
 // `up` is the node's parent in its splay tree. At the top of a splay tree it's the node that the
 // whole path hangs from, which has no link back, or none if the path begins at a root.
 type Links { left: Size? = none, right: Size? = none, up: Size? = none }
 
-// Nodes are numbered from 0, in the order that they're added.
-pub type Forest { nodes: List<Links> = [] }
+// Nodes are numbered from 0, in the order that they're added. Only `nodes` exists at run time.
+pub type Forest {
+  nodes: List<Links>,
+  pub readonly trees: ProofOnly<Trees>,
+  spans: ProofOnly<List<Span>>,
+}
+  claim @trees.parents.size == @nodes.size and @spans.size == @nodes.size and @trees.is_acyclic()
+  claim every n in 0..@nodes.size { is_in_range(@nodes, @spans, n) }
+  claim every n in 0..@nodes.size { agrees_with_trees(@nodes, @spans, @trees, n) }
 
-pub fn Forest.new() -> Forest { Forest {} }
+// The trees that the splay trees stand for. A node's rank is more than its parent's, which shows
+// that there are no loops.
+pub spec data Trees { parents: List<Size?>, ranks: List<Int> }
+
+pub spec fn Trees.is_acyclic(self) -> Bool {
+  @ranks.size == @parents.size and every n, parent in @parents {
+    @ranks[n] >= 0
+      and if parent is some(p) { p < @parents.size and @ranks[p] < @ranks[n] } else { true }
+  }
+}
+
+pub spec fn Trees.root_of(self, node: Size) -> Size {
+  require @is_acyclic() and node < @parents.size
+  decreases @ranks[node]
+  claim result < @parents.size and @parents[result] is none
+
+  if @parents[node] is some(parent) { @root_of(parent) } else { node }
+}
+
+pub fn Forest.new() -> Forest {
+  claim result.trees.parents.is_empty()
+
+  Forest { nodes: [], trees: proof_only(Trees { parents: [], ranks: [] }), spans: proof_only([]) }
+}
 
 // Adds a node that's a tree by itself.
-pub fn Forest.add(edit self) { @nodes.push(Links {}) }
+pub fn Forest.add(edit self) {
+  claim @trees.parents == old @trees.parents + [none]
+
+  @trees = proof_only(Trees { parents: @trees.parents + [none], ranks: @trees.ranks + [0] })
+  @spans = proof_only(@spans + [Span { first: @nodes.size, last: @nodes.size, count: 1 }])
+  @nodes.push(Links {})
+}
 
 // Makes a root the child of a node in another tree.
 pub fn Forest.link(edit self, root: Size, parent: Size) {
-  @expose(root)
+  proved require root < @nodes.size and parent < @nodes.size
+  proved require @trees.parents[root] is none and @trees.root_of(parent) != root
+  claim @trees.parents == (old @trees).parents.with_item_at(root, some(parent))
+
   @expose(parent)
+  @expose(root)
+  proof spans_are_paths(self)
   @nodes[root].up = parent
+  @trees = proof_only(@trees.linked(root, parent))
 }
 
 // Takes a node away from its parent, so that it becomes a root.
 pub fn Forest.cut(edit self, child: Size) {
+  proved require child < @nodes.size and @trees.parents[child] is not none
+  claim @trees.parents == (old @trees).parents.with_item_at(child, none)
+
   @expose(child)
+  proof spans_are_paths(self)
   ancestors = @nodes[child].left.take() else panic("only a node that has a parent is cut")
   @nodes[ancestors].up = none
+  @trees = proof_only(Trees { ..@trees, parents: @trees.parents.with_item_at(child, none) })
+  @spans = proof_only(refreshed(@nodes, @spans, child))
 }
 
 pub fn Forest.root(edit self, node: Size) -> Size {
+  proved require node < @nodes.size
+  claim @trees == old @trees and result == @trees.root_of(node)
+
   @expose(node)
+  proof spans_are_paths(self)
   var root = node
-  while @nodes[root].left is some(left) { root = left }
+  while @nodes[root].left is some(left) {
+    invariant root < @nodes.size and @spans[root].first == @spans[node].first
+
+    root = left
+  }
 
   // This pays for the walk, by making the next one shorter.
   @splay(root)
@@ -42,18 +100,33 @@ pub fn Forest.root(edit self, node: Size) -> Size {
 
 // Puts a node at the top of a splay tree that holds just the path from its root to it.
 fn Forest.expose(edit self, node: Size) {
+  proved require node < @nodes.size
+  claim @trees == old @trees and @nodes[node].up is none
+
   @splay(node)
   @nodes[node].right = none
+  @spans = proof_only(refreshed(@nodes, @spans, node))
   while @nodes[node].up is some(above) {
+    invariant @trees == old @trees and is_top(@nodes, node)
+
+    prove @trees.parents[@spans[node].first] == above
     @splay(above)
+    proof span_is_a_path(self, above)
+    prove is_top(@nodes, node) and @trees.parents[@spans[node].first] == above
     @nodes[above].right = node
+    @spans = proof_only(refreshed(@nodes, @spans, above))
     @rotate(node, above)
   }
 }
 
 // Moves a node to the top of its splay tree.
 fn Forest.splay(edit self, node: Size) {
+  proved require node < @nodes.size
+  claim @trees == old @trees and is_top(@nodes, node) and @kept_tops(old self, node)
+
   while @splay_parent(node) is some(parent) {
+    invariant @trees == old @trees and @kept_tops(old self, node)
+
     if @splay_parent(parent) is not some(grandparent) {
       @rotate(node, parent)
     } else if (@nodes[parent].left == node) == (@nodes[grandparent].left == parent) {
@@ -73,6 +146,10 @@ fn Forest.splay_parent(self, node: Size) -> Size? {
 
 // Lifts a node above its parent in their splay tree, keeping the order of the path.
 fn Forest.rotate(edit self, node: Size, parent: Size) {
+  proved require node < @nodes.size and parent < @nodes.size
+  proved require @nodes[parent].left == node or @nodes[parent].right == node
+  claim @trees == old @trees and @has_lifted(old self, node, parent)
+
   up = @nodes[parent].up
   if up is some(above) {
     if @nodes[above].left == parent { @nodes[above].left = node }
@@ -92,4 +169,30 @@ fn Forest.rotate(edit self, node: Size, parent: Size) {
 
   @nodes[parent].up = node
   @nodes[node].up = up
+  @spans = proof_only(refreshed(@nodes, refreshed(@nodes, @spans, parent), node))
+  prove @spans[node] == (old @spans)[parent]
+  prove every n in 0..@nodes.size { is_in_range(@nodes, @spans, n) }
+  prove every n in 0..@nodes.size {
+    n == node or n == parent or is_top(@nodes, n) == is_top(old @nodes, n)
+  }
+
+  prove is_top(@nodes, node) == is_top(old @nodes, parent)
+  prove every n in 0..@nodes.size { n == node or n == parent or @spans[n] == (old @spans)[n] }
+  prove agrees_with_trees(@nodes, @spans, @trees, parent)
+  prove agrees_with_trees(@nodes, @spans, @trees, node)
+  prove every n in 0..@nodes.size { @nodes[n].left is not some(left) or @nodes[left].up == n }
+  prove every n in 0..@nodes.size { @nodes[n].right is not some(right) or @nodes[right].up == n }
+  prove every n in 0..@nodes.size { @spans[n] == span_of(@nodes[n], @spans, n) }
+  prove every n in 0..@nodes.size { @nodes[n].left is none or @nodes[n].left != @nodes[n].right }
+  prove every n in 0..@nodes.size {
+    @nodes[n].left is not some(left) or @trees.parents[n] == @spans[left].last
+  }
+
+  prove every n in 0..@nodes.size {
+    @nodes[n].right is not some(right) or @trees.parents[@spans[right].first] == n
+  }
+
+  prove every n in 0..@nodes.size {
+    not is_top(@nodes, n) or @nodes[n].up == @trees.parents[@spans[n].first]
+  }
 }
