@@ -21,8 +21,9 @@ type Node {
   mentions: ProofOnly<List<Size>> = proof_only([]),
 }
 
-// `pending` has the members' mentions that may still hold the group back. It waits on the last.
-type Group { members: List<Size> = [], pending: List<Size> = [] }
+// `pending` has the members' mentions that may still hold the group back. `awaited` is the last of
+// those that it has waited on.
+type Group { members: List<Size> = [], pending: List<Size> = [], awaited: Size? = none }
 
 // Nodes are numbered from 0, in the order that they're added. Each begins in the group that has its
 // own number.
@@ -115,8 +116,7 @@ pub fn Tracker.define(edit self, node: Size, take mentions: List<Size>) -> List<
     invariant @has_released(released, start)
 
     if @next_obstacle(root) is some(obstacle) {
-      @waits.link(root, obstacle)
-      @nodes[obstacle].waiters.push(root)
+      @wait(root, obstacle)
     } else {
       members = @release(@nodes[root].group)
       @wake_waiters(members, edit roots)
@@ -140,7 +140,8 @@ fn Tracker.next_obstacle(edit self, root: Size) -> Size? {
     if @nodes[mention].status == :complete or @nodes[mention].group == group {
       _ = @groups[group].pending.pop()
     } else if @waits.root(mention) == root {
-      @merge_cycle(root, mention)
+      // The waits from this mention lead back here. They're merged one at a time, from that end.
+      @merge_with_awaited(mention)
     } else {
       return mention
     }
@@ -149,28 +150,24 @@ fn Tracker.next_obstacle(edit self, root: Size) -> Size? {
   none
 }
 
-// Merges the groups on the chain of waits that leads from `start` back to the root.
-fn Tracker.merge_cycle(edit self, root: Size, start: Size) {
-  proved require root < @size() and @status(root) != :undefined
-  claim @has_same_statuses(old self)
-
-  var node = start
-  while @nodes[node].group != @nodes[root].group {
-    invariant @has_same_statuses(old self)
-
-    group = @nodes[node].group
-    node = @groups[group].pending.last() else panic("a group below a root is waiting on something")
-    @merge(group, @nodes[root].group)
-  }
+fn Tracker.wait(edit self, root: Size, obstacle: Size) {
+  @waits.link(root, obstacle)
+  @nodes[obstacle].waiters.push(root)
+  @groups[@nodes[root].group].awaited = obstacle
 }
 
-// Always moving the shorter list means that no item moves more than log n times.
-fn Tracker.merge(edit self, a: Size, b: Size) {
-  proved require a < @size() and b < @size() and a != b
-  proved require @status(a) != :undefined and @status(b) != :undefined
+// Merges the group of `start` with the one that it's waiting on.
+fn Tracker.merge_with_awaited(edit self, start: Size) {
   claim @has_same_statuses(old self)
 
-  (small, large) = if @groups[a].members.size < @groups[b].members.size { (a, b) } else { (b, a) }
+  lower = @nodes[start].group
+  awaited = @groups[lower].awaited else panic("a group below a root is waiting on something")
+  upper = @nodes[awaited].group
+  @groups[lower].awaited = @groups[upper].awaited
+
+  // Always moving the shorter list means that no item moves more than log n times.
+  is_lower_smaller = @groups[lower].members.size < @groups[upper].members.size
+  (small, large) = if is_lower_smaller { (lower, upper) } else { (upper, lower) }
   var absorbed = replace(edit @groups[small], Group {})
   for done, member in absorbed.members {
     invariant @nodes.size == old @nodes.size
@@ -222,7 +219,7 @@ fn Tracker.wake_waiters(edit self, members: [Size], edit roots: List<Size>) {
   claim every n in roots { n < @size() and @status(n) != :undefined }
 
   for member in members {
-    for waiter in replace(edit @nodes[member].waiters, []) {
+    while @nodes[member].waiters.pop() is some(waiter) {
       // A waiter that has since joined the member's group was released with it.
       if @nodes[waiter].status == :complete { continue }
       @waits.cut(waiter)
