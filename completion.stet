@@ -9,6 +9,9 @@
 //
 // In all, n nodes and mentions take O(n log n) time. The idea is from Stanford and Veanes,
 // "Incremental Dead State Detection in Logarithmic Time".
+
+part proofs/completion
+
 import ./forest { Forest }
 
 pub type Status = undefined | waiting | complete
@@ -26,21 +29,30 @@ type Node {
 type Group { members: List<Size> = [], pending: List<Size> = [], awaited: Size? = none }
 
 // Nodes are numbered from 0, in the order that they're added. Each begins in the group that has its
-// own number.
-pub type Tracker { nodes: List<Node>, groups: List<Group>, waits: Forest }
-  claim @groups.size == @nodes.size
+// own number. A group's head is the member that waits for all of them.
+pub type Tracker {
+  nodes: List<Node>,
+  groups: List<Group>,
+  waits: Forest,
+  heads: ProofOnly<List<Size>>,
+}
+  claim @groups.size == @nodes.size and @heads.size == @nodes.size
+  claim @waits.trees.parents.size == @nodes.size
   claim every node in @nodes { node.group < @nodes.size }
   claim every node in @nodes {
     every mention in node.mentions { mention < @nodes.size }
   }
-  claim every node in @nodes {
-    every waiter in node.waiters { waiter < @nodes.size and @nodes[waiter].status != :undefined }
+  claim every group in @groups {
+    every mention in group.pending { mention < @nodes.size }
   }
 
   // An undefined node's group is kept free for it.
   claim every n, node in @nodes {
     if node.status == :undefined {
-      node.group == n and @groups[n].pending.is_empty() and node.mentions.is_empty()
+      node.group == n
+        and @groups[n].pending.is_empty()
+        and node.mentions.is_empty()
+        and @waits.trees.parents[n] is none
     } else {
       @nodes[node.group].status != :undefined
     }
@@ -66,10 +78,36 @@ pub type Tracker { nodes: List<Node>, groups: List<Group>, waits: Forest }
     }
   }
 
-pub fn Tracker.new() -> Tracker {
-  claim result.size() == 0
+  // The lists of waiters agree with the forest.
+  claim every n, node in @nodes {
+    has_no_repeats(node.waiters) and every waiter in node.waiters {
+      waiter < @nodes.size and @waits.trees.parents[waiter] == n
+    }
+  }
+  claim every n, node in @nodes {
+    if node.status == :waiting and @waits.trees.parents[n] is some(parent) {
+      @nodes[parent].waiters.has(n)
+    }
+  }
 
-  Tracker { nodes: [], groups: [], waits: Forest.new() }
+  // A group's head waits on its `awaited`, if anything, and each other member waits on a member.
+  claim every n, node in @nodes {
+    if node.status == :waiting and n == @heads[node.group] {
+      @waits.trees.parents[n] is none or @waits.trees.parents[n] == @groups[node.group].awaited
+    }
+  }
+  claim every n, node in @nodes {
+    if node.status == :waiting and n != @heads[node.group] {
+      @waits.trees.parents[n] is some(parent)
+        and @nodes[parent].status == :waiting
+        and @nodes[parent].group == node.group
+    }
+  }
+
+pub fn Tracker.new() -> Tracker {
+  claim result.size() == 0 and result.is_settled()
+
+  Tracker { nodes: [], groups: [], waits: Forest.new(), heads: proof_only([]) }
 }
 
 pub fn Tracker.size(self) -> Size { @nodes.size }
@@ -79,8 +117,13 @@ pub fn Tracker.status(self, node: Size) -> Status { @nodes[node].status }
 // Adds undefined nodes until there are at least `size`.
 pub fn Tracker.grow_to(edit self, size: Size) {
   claim @size() == max(size, (old self).size()) and @only_grew_from(old self)
+  claim if (old self).is_settled() { @is_settled() }
 
   for node in @nodes.size..size {
+    invariant @size() == node and @only_grew_from(old self)
+    invariant if (old self).is_settled() { @is_settled() }
+
+    @heads = proof_only(@heads + [node])
     @nodes.push(Node { group: node })
     @groups.push(Group {})
     @waits.add()
@@ -91,8 +134,9 @@ pub fn Tracker.grow_to(edit self, size: Size) {
 pub fn Tracker.define(edit self, node: Size, take mentions: List<Size>) -> List<List<Size>> {
   require node < @size() and @status(node) == :undefined
   proved require every mention in mentions { mention < @size() }
+  proved require @is_settled()
 
-  claim @size() == (old self).size()
+  claim @size() == (old self).size() and @is_settled()
   claim every n in 0..@size() {
     @mentions(n) == if n == node { old mentions } else { (old self).mentions(n) }
   }
@@ -105,6 +149,7 @@ pub fn Tracker.define(edit self, node: Size, take mentions: List<Size>) -> List<
 
   @nodes[node].status = :waiting
   @nodes[node].mentions = proof_only(mentions)
+  @heads = proof_only(@heads.with_item_at(node, node))
   @groups[node] = Group { members: [node], pending: mentions }
 
   // These are the roots of the forest that are defined, and so have to wait or be released.
@@ -112,7 +157,7 @@ pub fn Tracker.define(edit self, node: Size, take mentions: List<Size>) -> List<
   spec start = self
   while roots.pop() is some(root) {
     invariant @has_same_graph(start)
-    invariant every n in roots { n < @size() and @status(n) != :undefined }
+    invariant @are_the_roots(roots) and @has_woken_all_but([])
     invariant @has_released(released, start)
 
     if @next_obstacle(root) is some(obstacle) {
@@ -129,12 +174,13 @@ pub fn Tracker.define(edit self, node: Size, take mentions: List<Size>) -> List<
 
 // Returns an incomplete node in another tree that a root's group mentions, if there is one.
 fn Tracker.next_obstacle(edit self, root: Size) -> Size? {
-  proved require root < @size() and @status(root) != :undefined
-  claim @has_same_statuses(old self)
+  proved require @is_root(root) and @has_woken_all_but([])
+  claim @has_same_waits(old self)
+  claim if result is some(obstacle) { @can_wait(root, obstacle) }
   claim if result is none { @groups[@nodes[root].group].pending.is_empty() }
 
   while @groups[@nodes[root].group].pending.last() is some(mention) {
-    invariant @has_same_statuses(old self)
+    invariant @has_same_waits(old self)
 
     group = @nodes[root].group
     if @nodes[mention].status == :complete or @nodes[mention].group == group {
@@ -151,6 +197,10 @@ fn Tracker.next_obstacle(edit self, root: Size) -> Size? {
 }
 
 fn Tracker.wait(edit self, root: Size, obstacle: Size) {
+  proved require @is_root(root) and @can_wait(root, obstacle) and @has_woken_all_but([])
+  claim @has_same_statuses(old self) and @has_woken_all_but([])
+  claim every n in 0..@size() { @is_root(n) == (n != root and (old self).is_root(n)) }
+
   @waits.link(root, obstacle)
   @nodes[obstacle].waiters.push(root)
   @groups[@nodes[root].group].awaited = obstacle
@@ -158,16 +208,24 @@ fn Tracker.wait(edit self, root: Size, obstacle: Size) {
 
 // Merges the group of `start` with the one that it's waiting on.
 fn Tracker.merge_with_awaited(edit self, start: Size) {
-  claim @has_same_statuses(old self)
+  proved require start < @size() and @status(start) == :waiting and @has_woken_all_but([])
+  proved require @is_root(@root_of(start)) and @nodes[@root_of(start)].group != @nodes[start].group
+  claim @has_same_waits(old self)
 
+  proof head_is_above(self, start)
   lower = @nodes[start].group
   awaited = @groups[lower].awaited else panic("a group below a root is waiting on something")
   upper = @nodes[awaited].group
+  prove @waits.trees.parents[@heads[lower]] == awaited and @root_of(awaited) == @root_of(start)
+  prove @status(awaited) == :waiting
+  proof head_is_above(self, awaited)
+  prove lower != upper
   @groups[lower].awaited = @groups[upper].awaited
 
   // Always moving the shorter list means that no item moves more than log n times.
   is_lower_smaller = @groups[lower].members.size < @groups[upper].members.size
   (small, large) = if is_lower_smaller { (lower, upper) } else { (upper, lower) }
+  @heads = proof_only(@heads.with_item_at(large, @heads[upper]))
   var absorbed = replace(edit @groups[small], Group {})
   for done, member in absorbed.members {
     invariant @nodes.size == old @nodes.size
@@ -189,9 +247,14 @@ fn Tracker.merge_with_awaited(edit self, start: Size) {
 
 // Marks a group's members as complete, and returns them.
 fn Tracker.release(edit self, group: Size) -> List<Size> {
-  proved require group < @size() and @groups[group].pending.is_empty()
+  proved require group < @size() and @groups[group].pending.is_empty() and @has_woken_all_but([])
   claim @has_same_graph(old self) and has_no_repeats(result)
-  claim every n in result { n < @size() and (old self).status(n) == :waiting }
+  claim every n in result { n < @size() }
+  claim every n in 0..@size() {
+    result.has(n) == ((old self).status(n) == :waiting and (old @nodes)[n].group == group)
+  }
+
+  claim @has_woken_all_but(result) and @waits.trees == old @waits.trees
   claim every n in 0..@size() {
     @status(n) == if result.has(n) { :complete } else { (old self).status(n) }
   }
@@ -214,12 +277,18 @@ fn Tracker.release(edit self, group: Size) -> List<Size> {
 
 // Makes a root of each group that was waiting on these nodes.
 fn Tracker.wake_waiters(edit self, members: [Size], edit roots: List<Size>) {
-  proved require every n in roots { n < @size() and @status(n) != :undefined }
-  claim @has_same_statuses(old self)
-  claim every n in roots { n < @size() and @status(n) != :undefined }
+  proved require @are_the_roots(roots) and @has_woken_all_but(members)
+  proved require every n in members { n < @size() and @status(n) == :complete }
+  claim @has_same_statuses(old self) and @are_the_roots(roots) and @has_woken_all_but([])
 
-  for member in members {
+  for done, member in members {
+    invariant @has_same_statuses(old self) and @are_the_roots(roots)
+    invariant @has_woken_all_but(members[done..])
+
     while @nodes[member].waiters.pop() is some(waiter) {
+      invariant @has_same_statuses(old self) and @are_the_roots(roots)
+      invariant @has_woken_all_but(members[done..])
+
       // A waiter that has since joined the member's group was released with it.
       if @nodes[waiter].status == :complete { continue }
       @waits.cut(waiter)
@@ -277,13 +346,5 @@ pub spec fn has_no_repeats(nodes: [Size]) -> Bool {
   }
 }
 
-spec fn Tracker.has_same_graph(self, other: Tracker) -> Bool {
-  @size() == other.size() and every n in 0..@size() {
-    @mentions(n) == other.mentions(n)
-      and (@status(n) == :undefined) == (other.status(n) == :undefined)
-  }
-}
-
-spec fn Tracker.has_same_statuses(self, other: Tracker) -> Bool {
-  @has_same_graph(other) and every n in 0..@size() { @status(n) == other.status(n) }
-}
+// Whether every incomplete group is waiting on an incomplete node, as it is between definitions.
+pub spec fn Tracker.is_settled(self) -> Bool { @are_the_roots([]) and @has_woken_all_but([]) }

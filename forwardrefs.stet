@@ -52,7 +52,7 @@ pub type Table<K: Key + Ordered + Copy + Owned, V: Owned, L: Ordered + Copy + Ow
   tracker: Tracker,
 }
   claim every _, slot in @slots { slot.definition is not none or not slot.uses.is_empty() }
-  claim @tracker.size() == @slots.size
+  claim @tracker.size() == @slots.size and @tracker.is_settled()
   claim every node in 0..@slots.size {
     (@tracker.status(node) == :undefined) == (@slots.value_at(node).definition is none)
   }

@@ -1,0 +1,67 @@
+// The terms and lemmas that only the tracker's own proofs use.
+
+part of completion
+
+spec fn Tracker.has_same_graph(self, other: Tracker) -> Bool {
+  @size() == other.size() and every n in 0..@size() {
+    @mentions(n) == other.mentions(n)
+      and (@status(n) == :undefined) == (other.status(n) == :undefined)
+  }
+}
+
+spec fn Tracker.has_same_statuses(self, other: Tracker) -> Bool {
+  @has_same_graph(other) and every n in 0..@size() { @status(n) == other.status(n) }
+}
+
+spec fn Tracker.has_same_waits(self, other: Tracker) -> Bool {
+  @has_same_statuses(other)
+    and @waits.trees == other.waits.trees
+    and every n in 0..@size() { @nodes[n].waiters == other.nodes[n].waiters }
+}
+
+spec fn Tracker.root_of(self, node: Size) -> Size {
+  require node < @size()
+
+  @waits.trees.root_of(node)
+}
+
+// Whether a node is incomplete but isn't waiting on anything.
+spec fn Tracker.is_root(self, node: Size) -> Bool {
+  node < @size() and @status(node) == :waiting and @waits.trees.parents[node] is none
+}
+
+spec fn Tracker.are_the_roots(self, roots: [Size]) -> Bool {
+  has_no_repeats(roots)
+    and (every n in roots { @is_root(n) })
+    and every n in 0..@size() { not @is_root(n) or roots.has(n) }
+}
+
+spec fn Tracker.has_woken_all_but(self, members: [Size]) -> Bool {
+  every n, node in @nodes {
+    node.status != :complete or node.waiters.is_empty() or members.has(n)
+  }
+}
+
+spec fn Tracker.can_wait(self, root: Size, obstacle: Size) -> Bool {
+  root < @size()
+    and obstacle < @size()
+    and @status(obstacle) != :complete
+    and @root_of(obstacle) != root
+    and @groups[@nodes[root].group].pending.has(obstacle)
+}
+
+// Following the waits from a member leads to its group's head.
+proof fn head_is_above(tracker: Tracker, node: Size) {
+  require node < tracker.size() and tracker.status(node) == :waiting
+  decreases tracker.waits.trees.ranks[node]
+
+  spec head = tracker.heads[tracker.nodes[node].group]
+  claim head < tracker.size() and tracker.status(head) == :waiting
+  claim tracker.nodes[head].group == tracker.nodes[node].group
+  claim tracker.root_of(head) == tracker.root_of(node)
+  claim tracker.waits.trees.ranks[head] <= tracker.waits.trees.ranks[node]
+
+  if node != head and tracker.waits.trees.parents[node] is some(parent) {
+    head_is_above(tracker, parent)
+  }
+}
