@@ -13,34 +13,31 @@
 part proofs/completion
 
 import ./forest { Forest }
+import ./paths { leads_to }
 
 pub type Status = undefined | waiting | complete
 
 // `waiters` are the node's children in the forest. Each stands for its whole group.
-type Node {
-  status: Status = :undefined,
-  group: Size,
-  waiters: List<Size> = [],
-  mentions: ProofOnly<List<Size>> = proof_only([]),
-}
+type Node { status: Status = :undefined, group: Size, waiters: List<Size> = [] }
 
 // `pending` has the members' mentions that may still hold the group back. `awaited` is the last of
 // those that it has waited on.
 type Group { members: List<Size> = [], pending: List<Size> = [], awaited: Size? = none }
 
 // Nodes are numbered from 0, in the order that they're added. Each begins in the group that has its
-// own number. A group's head is the member that waits for all of them.
+// own number.
 pub type Tracker {
   nodes: List<Node>,
   groups: List<Group>,
   waits: Forest,
-  heads: ProofOnly<List<Size>>,
+  pub readonly graph: ProofOnly<List<List<Size>>>,  // Each node's mentions.
+  heads: ProofOnly<List<Size>>,  // For each group, the member that waits on behalf of them all.
 }
-  claim @groups.size == @nodes.size and @heads.size == @nodes.size
+  claim @groups.size == @nodes.size and @heads.size == @nodes.size and @graph.size == @nodes.size
   claim @waits.trees.parents.size == @nodes.size
   claim every node in @nodes { node.group < @nodes.size }
-  claim every node in @nodes {
-    every mention in node.mentions { mention < @nodes.size }
+  claim every mentions in @graph {
+    every mention in mentions { mention < @nodes.size }
   }
   claim every group in @groups {
     every mention in group.pending { mention < @nodes.size }
@@ -51,7 +48,7 @@ pub type Tracker {
     if node.status == :undefined {
       node.group == n
         and @groups[n].pending.is_empty()
-        and node.mentions.is_empty()
+        and @graph[n].is_empty()
         and @waits.trees.parents[n] is none
     } else {
       @nodes[node.group].status != :undefined
@@ -70,8 +67,8 @@ pub type Tracker {
   }
 
   // A mention only stops being pending when it's complete, or is in the same group.
-  claim every node in @nodes {
-    every mention in node.mentions {
+  claim every n, node in @nodes {
+    every mention in @graph[n] {
       @nodes[mention].status == :complete
         or (node.status == :waiting
           and (@nodes[mention].group == node.group or @groups[node.group].pending.has(mention)))
@@ -104,10 +101,33 @@ pub type Tracker {
     }
   }
 
+  // A group's members lead to each other, to what's pending and to what they wait on.
+  claim every group in @groups {
+    every a in group.members {
+      every b in group.members { leads_to(@graph, a, b) }
+    }
+  }
+  claim every group in @groups {
+    every member in group.members {
+      every mention in group.pending { leads_to(@graph, member, mention) }
+    }
+  }
+  claim every n, node in @nodes {
+    if node.status == :waiting and @waits.trees.parents[n] is some(parent) {
+      leads_to(@graph, n, parent)
+    }
+  }
+
 pub fn Tracker.new() -> Tracker {
   claim result.size() == 0 and result.is_settled()
 
-  Tracker { nodes: [], groups: [], waits: Forest.new(), heads: proof_only([]) }
+  Tracker {
+    nodes: [],
+    groups: [],
+    waits: Forest.new(),
+    graph: proof_only([]),
+    heads: proof_only([]),
+  }
 }
 
 pub fn Tracker.size(self) -> Size { @nodes.size }
@@ -123,6 +143,8 @@ pub fn Tracker.grow_to(edit self, size: Size) {
     invariant @size() == node and @only_grew_from(old self)
     invariant if (old self).is_settled() { @is_settled() }
 
+    proof paths.paths_last(@graph, @graph + [[]])
+    @graph = proof_only(@graph + [[]])
     @heads = proof_only(@heads + [node])
     @nodes.push(Node { group: node })
     @groups.push(Group {})
@@ -137,18 +159,22 @@ pub fn Tracker.define(edit self, node: Size, take mentions: List<Size>) -> List<
   proved require @is_settled()
 
   claim @size() == (old self).size() and @is_settled()
-  claim every n in 0..@size() {
-    @mentions(n) == if n == node { old mentions } else { (old self).mentions(n) }
-  }
-
+  claim @graph == (old @graph).with_item_at(node, old mentions)
   claim every n in 0..@size() {
     (@status(n) == :undefined) == (n != node and (old self).status(n) == :undefined)
   }
 
   claim @has_released(result, old self)
+  claim every group in result { @is_one_cycle(group) }
 
   @nodes[node].status = :waiting
-  @nodes[node].mentions = proof_only(mentions)
+  @graph = proof_only(@graph.with_item_at(node, mentions))
+  proof {
+    paths.paths_last(old @graph, @graph)
+    paths.leads_to_itself(@graph, node)
+    paths.leads_to_mentions(@graph, node)
+  }
+
   @heads = proof_only(@heads.with_item_at(node, node))
   @groups[node] = Group { members: [node], pending: mentions }
 
@@ -159,6 +185,7 @@ pub fn Tracker.define(edit self, node: Size, take mentions: List<Size>) -> List<
     invariant @has_same_graph(start)
     invariant @are_the_roots(roots) and @has_woken_all_but([])
     invariant @has_released(released, start)
+    invariant every group in released { @is_one_cycle(group) }
 
     if @next_obstacle(root) is some(obstacle) {
       @wait(root, obstacle)
@@ -210,6 +237,7 @@ fn Tracker.wait(edit self, root: Size, obstacle: Size) {
 fn Tracker.merge_with_awaited(edit self, start: Size) {
   proved require start < @size() and @status(start) == :waiting and @has_woken_all_but([])
   proved require @is_root(@root_of(start)) and @nodes[@root_of(start)].group != @nodes[start].group
+  proved require leads_to(@graph, @root_of(start), start)
   claim @has_same_waits(old self)
 
   proof head_is_above(self, start)
@@ -220,6 +248,14 @@ fn Tracker.merge_with_awaited(edit self, start: Size) {
   prove @status(awaited) == :waiting
   proof head_is_above(self, awaited)
   prove lower != upper
+  proof {
+    leads_to_its_root(self, awaited)
+    paths.paths_join(@graph, awaited, @root_of(start), start)
+    paths.paths_join(@graph, start, @heads[lower], awaited)
+    groups_lead_across(self, start, awaited)
+    groups_lead_across(self, awaited, start)
+  }
+
   @groups[lower].awaited = @groups[upper].awaited
 
   // Always moving the shorter list means that no item moves more than log n times.
@@ -250,6 +286,7 @@ fn Tracker.release(edit self, group: Size) -> List<Size> {
   proved require group < @size() and @groups[group].pending.is_empty() and @has_woken_all_but([])
   claim @has_same_graph(old self) and has_no_repeats(result)
   claim every n in result { n < @size() }
+  claim result == (old @groups)[group].members
   claim every n in 0..@size() {
     result.has(n) == ((old self).status(n) == :waiting and (old @nodes)[n].group == group)
   }
@@ -299,18 +336,12 @@ fn Tracker.wake_waiters(edit self, members: [Size], edit roots: List<Size>) {
 
 // The claims above are written in terms of these definitions, which are never compiled.
 
-pub spec fn Tracker.mentions(self, node: Size) -> [Size] {
-  require node < @size()
-
-  @nodes[node].mentions
-}
-
 pub spec fn Tracker.only_grew_from(self, before: Tracker) -> Bool {
   @size() >= before.size() and every n in 0..@size() {
     if n < before.size() {
-      @status(n) == before.status(n) and @mentions(n) == before.mentions(n)
+      @status(n) == before.status(n) and @graph[n] == before.graph[n]
     } else {
-      @status(n) == :undefined and @mentions(n).is_empty()
+      @status(n) == :undefined and @graph[n].is_empty()
     }
   }
 }
@@ -334,7 +365,7 @@ pub spec fn Tracker.has_released(self, groups: [List<Size>], before: Tracker) ->
     and (every j, later in groups {
       every i in 0..j {
         every n in groups[i] {
-          every m in @mentions(n) { not later.has(m) }
+          every m in @graph[n] { not later.has(m) }
         }
       }
     })
@@ -348,3 +379,30 @@ pub spec fn has_no_repeats(nodes: [Size]) -> Bool {
 
 // Whether every incomplete group is waiting on an incomplete node, as it is between definitions.
 pub spec fn Tracker.is_settled(self) -> Bool { @are_the_roots([]) and @has_woken_all_but([]) }
+
+// Whether a group has some nodes, and they all lead to each other.
+pub spec fn Tracker.is_one_cycle(self, group: [Size]) -> Bool {
+  not group.is_empty() and every a in group {
+    every b in group { leads_to(@graph, a, b) }
+  }
+}
+
+// Between definitions, a node is complete exactly when all that it leads to is defined.
+pub proof fn complete_means_all_defined(tracker: Tracker, node: Size) {
+  require tracker.is_settled() and node < tracker.size()
+  claim (tracker.status(node) == :complete) == every other in 0..tracker.size() {
+    not leads_to(tracker.graph, node, other) or tracker.status(other) != :undefined
+  }
+
+  if tracker.status(node) == :complete {
+    marks = tracker.nodes.map(each => each.status == :complete)
+    prove every other in 0..tracker.size() {
+      if leads_to(tracker.graph, node, other) { tracker.status(other) == :complete }
+    } by {
+      paths.paths_stay_inside(tracker.graph, marks, node, other)
+    }
+  } else {
+    leads_to_its_root(tracker, node)
+    prove tracker.status(tracker.root_of(node)) == :undefined
+  }
+}

@@ -7,6 +7,7 @@
 pub module
 
 import ./completion { Tracker }
+import ./paths
 
 // A key is `:undefined`, or `:waiting` for something that it leads to, or `:complete`.
 pub type Status = completion.Status
@@ -110,6 +111,7 @@ pub fn Table.define(
     }
   }
 
+  // The entry refers to just what it mentions, and no other entry's references change.
   claim if succeeds {
     every other: K {
       @refers_to(key, other) == mentions.any(mention => mention.key == other)
@@ -147,6 +149,15 @@ pub fn Table.define(
     }
   }
 
+  // Entries are only announced together if they lead to each other.
+  claim if succeeds {
+    every group in result {
+      not group.is_empty() and every a in group {
+        every b in group { @leads_to(a, b) }
+      }
+    }
+  }
+
   if @defined_at(key) is some(first) { fail Duplicate { key, first, second: at } }
 
   mentioned = @record_all(mentions, key)
@@ -154,7 +165,15 @@ pub fn Table.define(
   @tracker.grow_to(@slots.size)
   @slots.value_at(node).definition = Definition { value, at }
   groups = @tracker.define(node, mentioned)
-  groups.map(group => @sorted_keys(group))
+  announced = groups.map(group => @sorted_keys(group))
+  prove every i, group in groups { @are_keys_of(announced[i], group) }
+  prove every n in 0..@slots.size {
+    if @tracker.status(n) == :complete and not (old self).is_complete(@slots.key_at(n)) {
+      any group in announced { group.has(@slots.key_at(n)) }
+    }
+  }
+
+  announced
 }
 
 // Records the uses in a definition, and returns their nodes.
@@ -198,8 +217,7 @@ fn Table.record(edit self, key: K, take use: Use<K, L>) -> Size {
 }
 
 fn Table.sorted_keys(self, nodes: [Size]) -> List<K> {
-  claim every node in nodes { node < @slots.size and result.has(@slots.key_at(node)) }
-  claim every key in result { @slots.position(key) is some(node) and nodes.has(node) }
+  claim @are_keys_of(result, nodes)
   claim if completion.has_no_repeats(nodes) { is_ascending(result) }
 
   var keys: List<K> = nodes.map(node => copy @slots.key_at(node))
@@ -216,7 +234,18 @@ pub fn Table.status(self, key: K) -> Status {
     if result == :complete and @refers_to(key, other) { @is_complete(other) }
   }
 
-  if @slots.position(key) is some(node) { @tracker.status(node) } else { :undefined }
+  // An entry is complete exactly when it and all that it leads to are defined.
+  claim (result == :complete)
+    == (@get(key) is not none
+      and every other: K { not @leads_to(key, other) or @get(other) is not none })
+
+  node = @slots.position(key) else return :undefined
+  proof completion.complete_means_all_defined(@tracker, node)
+  prove every n in 0..@slots.size {
+    @leads_to(key, @slots.key_at(n)) == paths.leads_to(@tracker.graph, node, n)
+  }
+
+  @tracker.status(node)
 }
 
 // Returns a key's value as soon as it's defined, even if what it mentions isn't.
@@ -327,7 +356,14 @@ pub spec fn uses_among<K: Equal + Copy, L: Copy>(
 pub spec fn Table.refers_to(self, key: K, other: K) -> Bool {
   @slots.position(key) is some(from)
     and @slots.position(other) is some(to)
-    and @tracker.mentions(from).has(to)
+    and @tracker.graph[from].has(to)
+}
+
+// Whether a chain of such references, which may be empty, goes from `key` to `other`.
+pub spec fn Table.leads_to(self, key: K, other: K) -> Bool {
+  @slots.position(key) is some(from)
+    and @slots.position(other) is some(to)
+    and paths.leads_to(@tracker.graph, from, to)
 }
 
 pub spec fn Table.is_complete(self, key: K) -> Bool {
@@ -350,4 +386,10 @@ spec fn Table.has_nodes(self, mentions: [Mention<K, L>], nodes: [Size]) -> Bool 
   nodes.size == mentions.size and every i, node in nodes {
     node < @slots.size and @slots.key_at(node) == mentions[i].key
   }
+}
+
+spec fn Table.are_keys_of(self, keys: [K], nodes: [Size]) -> Bool {
+  keys.size == nodes.size
+    and (every node in nodes { node < @slots.size and keys.has(@slots.key_at(node)) })
+    and every key in keys { @slots.position(key) is some(node) and nodes.has(node) }
 }

@@ -3,9 +3,8 @@
 part of completion
 
 spec fn Tracker.has_same_graph(self, other: Tracker) -> Bool {
-  @size() == other.size() and every n in 0..@size() {
-    @mentions(n) == other.mentions(n)
-      and (@status(n) == :undefined) == (other.status(n) == :undefined)
+  @graph == other.graph and every n in 0..@size() {
+    (@status(n) == :undefined) == (other.status(n) == :undefined)
   }
 }
 
@@ -63,5 +62,44 @@ proof fn head_is_above(tracker: Tracker, node: Size) {
 
   if node != head and tracker.waits.trees.parents[node] is some(parent) {
     head_is_above(tracker, parent)
+  }
+}
+
+proof fn leads_to_its_root(tracker: Tracker, node: Size) {
+  require node < tracker.size()
+    and tracker.status(node) != :complete
+    and tracker.has_woken_all_but([])
+  decreases tracker.waits.trees.ranks[node]
+  claim leads_to(tracker.graph, node, tracker.root_of(node))
+  claim tracker.status(tracker.root_of(node)) != :complete
+
+  if tracker.waits.trees.parents[node] is some(parent) {
+    leads_to_its_root(tracker, parent)
+    paths.paths_join(tracker.graph, node, parent, tracker.root_of(node))
+  } else {
+    paths.leads_to_itself(tracker.graph, node)
+  }
+}
+
+// If one member of a group leads to another group, they all lead to all that's in it or pending.
+proof fn groups_lead_across(tracker: Tracker, from: Size, to: Size) {
+  require from < tracker.size() and tracker.status(from) == :waiting
+  require to < tracker.size() and tracker.status(to) == :waiting
+  require leads_to(tracker.graph, from, to)
+
+  spec members = tracker.groups[tracker.nodes[from].group].members
+  spec target = tracker.groups[tracker.nodes[to].group]
+  claim every a in members {
+    every b in target.members { leads_to(tracker.graph, a, b) }
+  } by {
+    paths.paths_join(tracker.graph, a, from, to)
+    paths.paths_join(tracker.graph, a, to, b)
+  }
+
+  claim every a in members {
+    every b in target.pending { leads_to(tracker.graph, a, b) }
+  } by {
+    paths.paths_join(tracker.graph, a, from, to)
+    paths.paths_join(tracker.graph, a, to, b)
   }
 }
