@@ -1,0 +1,133 @@
+// The proof that the order of definitions doesn't matter. The package's users can't import this.
+import ./forwardrefs { Duplicate, Mention, Table }
+
+pub data Definition { key: Text, value: Int, at: Int, mentions: List<Mention<Text, Int>> }
+pub type Step = use(Mention<Text, Int>) | define(Definition)
+pub type Names = Table<Text, Int, Int>
+
+// Whether two orders of the same steps leave the same keys missing, or else finish with the same
+// map, in the same order.
+pub fn order_is_ignored(steps: [Step], reordered: [Step]) -> Bool {
+  proved require is_permutation(steps, reordered) and defines_each_once(steps)
+  claim succeeds and result
+
+  first = table_after(steps)
+  second = table_after(reordered)
+  proof same_answers(first, second, steps, reordered)
+  first_missing = first.missing()
+  second_missing = second.missing()
+  proof same_members_sorted(first_missing, second_missing, (a, b) => a.key < b.key)
+  first_map = first.finish() catch first_error {
+    _ = second.finish() catch second_error { return first_error == second_error }
+    return false
+  }
+
+  second_map = second.finish() catch _ { return false }
+  proof same_members_sorted(first_map.keys(), second_map.keys(), (a, b) => a < b)
+  first_map.into_list() == second_map.into_list()
+}
+
+fn table_after(steps: [Step]) -> Names {
+  proved require defines_each_once(steps)
+  claim succeeds and has_recorded(result, steps)
+
+  var table = Names.new()
+  for done, step in steps {
+    invariant has_recorded(table, steps[..done])
+
+    proof if step is :define(definition) { is_first_definition(steps, done, definition.key) }
+    apply(edit table, step)
+  }
+
+  table
+}
+
+fn apply(edit table: Names, step: Step) fails Duplicate<Text, Int> {
+  claim fails == (step is :define(definition) and (old table).get(definition.key) is not none)
+  claim every key: Text {
+    fails
+      or table.get(key)
+        == if step is :define(definition) and definition.key == key {
+          some(definition.value)
+        } else {
+          (old table).get(key)
+        }
+  }
+
+  claim every key: Text {
+    every at: Int {
+      fails
+        or places(table, key).count_of(at)
+          == places(old table, key).count_of(at) + times_asked(step, key, at)
+    }
+  }
+
+  match step {
+    :use(mention) => table.use(mention.key, mention.at)
+    :define(definition) =>
+      _ = table.define(definition.key, definition.value, definition.at, definition.mentions)
+  }
+}
+
+pub spec fn defines(step: Step, key: Text) -> Bool {
+  step is :define(definition) and definition.key == key
+}
+
+// Otherwise the order would decide which definition is refused.
+pub spec fn defines_each_once(steps: [Step]) -> Bool {
+  every key: Text { steps.count(step => defines(step, key)) <= 1 }
+}
+
+spec fn places(table: Names, key: Text) -> [Int] { table.uses(key).map(use => use.at) }
+
+spec fn times_asked(step: Step, key: Text, at: Int) -> Int {
+  match step {
+    :use(mention) => if mention.key == key and mention.at == at { 1 } else { 0 }
+    :define(definition) =>
+      definition.mentions.count(mention => mention.key == key and mention.at == at)
+  }
+}
+
+// Whether a table holds just what some steps gave it. None of this depends on their order.
+spec fn has_recorded(table: Names, steps: [Step]) -> Bool {
+  (every step in steps {
+    step is not :define(definition) or table.get(definition.key) == definition.value
+  })
+    and (every key: Text {
+      table.get(key) is none or any step in steps { defines(step, key) }
+    })
+    and every key: Text {
+      every at: Int {
+        places(table, key).count_of(at) == steps.sum(step => times_asked(step, key, at))
+      }
+    }
+}
+
+proof fn same_records(a: Names, b: Names, steps: [Step], reordered: [Step], key: Text) {
+  require is_permutation(steps, reordered) and has_recorded(a, steps) and has_recorded(b, reordered)
+  claim a.get(key) == b.get(key)
+  claim is_permutation(places(a, key), places(b, key))
+
+  prove every at: Int { places(a, key).count_of(at) == places(b, key).count_of(at) } by {
+    permutation_sum(steps, reordered, step => times_asked(step, key, at))
+  }
+}
+
+proof fn same_answers(a: Names, b: Names, steps: [Step], reordered: [Step]) {
+  require is_permutation(steps, reordered) and has_recorded(a, steps) and has_recorded(b, reordered)
+  claim every key: Text {
+    a.get(key) == b.get(key)
+      and a.is_missing(key) == b.is_missing(key)
+      and places(a, key).sorted() == places(b, key).sorted()
+  } by {
+    same_records(a, b, steps, reordered, key)
+  }
+}
+
+proof fn is_first_definition(steps: [Step], at: Size, key: Text) {
+  require at < steps.size and defines(steps[at], key) and defines_each_once(steps)
+  claim every step in steps[..at] { not defines(step, key) }
+
+  prove steps.count(step => defines(step, key))
+    == steps[..at].count(step => defines(step, key)) + steps[at..].count(step => defines(step, key))
+}
