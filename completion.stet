@@ -132,7 +132,11 @@ pub fn Tracker.new() -> Tracker {
 
 pub fn Tracker.size(self) -> Size { @nodes.size }
 
-pub fn Tracker.status(self, node: Size) -> Status { @nodes[node].status }
+pub fn Tracker.status(self, node: Size) -> Status {
+  require node < @size()
+
+  @nodes[node].status
+}
 
 // Adds undefined nodes until there are at least `size`.
 pub fn Tracker.grow_to(edit self, size: Size) {

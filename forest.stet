@@ -140,6 +140,8 @@ fn Forest.splay(edit self, node: Size) {
 }
 
 fn Forest.splay_parent(self, node: Size) -> Size? {
+  require node < @nodes.size
+
   up = try @nodes[node].up
   if @nodes[up].left == node or @nodes[up].right == node { up } else { none }
 }

@@ -6,6 +6,8 @@
 
 pub module
 
+must not panic
+
 import ./completion { Tracker }
 import ./paths
 
@@ -217,6 +219,7 @@ fn Table.record(edit self, key: K, take use: Use<K, L>) -> Size {
 }
 
 fn Table.sorted_keys(self, nodes: [Size]) -> List<K> {
+  proved require every node in nodes { node < @slots.size }
   claim @are_keys_of(result, nodes)
   claim if completion.has_no_repeats(nodes) { is_ascending(result) }
 
@@ -312,9 +315,11 @@ pub fn Table.finish(take self) -> Map<K, V> fails Unresolved<K, L> {
   missing = @missing()
   if not missing.is_empty() { fail Unresolved { missing } }
 
+  prove every key, slot in @slots { not @is_missing(key) and slot.definition is not none }
   var slots = @slots.into_list(), values = Map<K, V>()
   slots.sort_with((a, b) => a.0 < b.0)
   spec sorted = slots
+  prove every entry in sorted { entry.1.definition is not none }
   prove every j in 0..sorted.size {
     every i in 0..j { sorted[i].0 < sorted[j].0 }
   }

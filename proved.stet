@@ -1,5 +1,5 @@
 // The proof that the order of definitions doesn't matter. The package's users can't import this.
-import ./forwardrefs { Duplicate, Mention, Table }
+import ./forwardrefs { Duplicate, Mention, Status, Table }
 
 pub data Definition { key: Text, value: Int, at: Int, mentions: List<Mention<Text, Int>> }
 pub type Step = use(Mention<Text, Int>) | define(Definition)
@@ -26,6 +26,9 @@ pub fn order_is_ignored(steps: [Step], reordered: [Step]) -> Bool {
   proof same_members_sorted(first_map.keys(), second_map.keys(), (a, b) => a < b)
   first_map.into_list() == second_map.into_list()
 }
+
+// A generic function's claims are only proved if something calls it.
+pub fn status_of(table: Names, key: Text) -> Status { table.status(key) }
 
 fn table_after(steps: [Step]) -> Names {
   proved require defines_each_once(steps)
