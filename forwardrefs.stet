@@ -6,8 +6,6 @@
 
 pub module
 
-must not panic
-
 import ./completion { Tracker }
 import ./paths
 
@@ -69,6 +67,7 @@ pub fn Table.new() -> Table<K, V, L> {
 // Records a use of a key from outside any definition. The key needn't be defined yet. It returns
 // the key's status, since one that's already complete won't be announced again.
 pub fn Table.use(edit self, key: K, take at: L) -> ignorable Status {
+  claim never panics
   claim identical(@uses(key), (old self).uses(key) + [Use { at: old at }])
   claim every other: K {
     other == key or identical(@uses(other), (old self).uses(other))
@@ -93,6 +92,8 @@ pub fn Table.define(
   take at: L,
   mentions: [Mention<K, L>] = [],
 ) -> List<List<K>> fails Duplicate<K, L> {
+  claim never panics
+
   // A key is only defined once.
   claim fails == ((old self).get(key) is not none)
   claim if (old self).defined_at(key) is some(first) {
@@ -229,6 +230,7 @@ fn Table.sorted_keys(self, nodes: [Size]) -> List<K> {
 }
 
 pub fn Table.status(self, key: K) -> Status {
+  claim never panics
   claim (result == :undefined) == (@get(key) is none)
   claim (result == :complete) == @is_complete(key)
 
@@ -264,6 +266,7 @@ pub fn Table.uses(self, key: K) -> [Use<K, L>] {
 // Returns the keys that have been asked for but aren't defined yet. The keys are sorted, and so are
 // each one's places. It looks at every key.
 pub fn Table.missing(self) -> List<Missing<K, L>> {
+  claim never panics
   claim every missing in result { @is_missing(missing.key) }
   claim every key: K {
     if @is_missing(key) {
@@ -300,6 +303,7 @@ pub fn Table.missing(self) -> List<Missing<K, L>> {
 
 // Returns every key's value, sorted by key, or fails if any key is missing.
 pub fn Table.finish(take self) -> Map<K, V> fails Unresolved<K, L> {
+  claim never panics
   claim fails == any key: K { (old self).is_missing(key) }
   claim if fails Unresolved(error) { error.missing == (old self).missing() }
   claim if succeeds {
