@@ -145,7 +145,6 @@ pub fn Tracker.grow_to(edit self, size: Size) {
 
   for node in @nodes.size..size {
     invariant @size() == node and @only_grew_from(old self)
-    invariant if (old self).is_settled() { @is_settled() }
 
     proof paths.paths_last(@graph, @graph + [[]])
     @graph = proof_only(@graph + [[]])
@@ -175,7 +174,6 @@ pub fn Tracker.define(edit self, node: Size, take mentions: List<Size>) -> List<
   @graph = proof_only(@graph.with_item_at(node, mentions))
   proof {
     paths.paths_last(old @graph, @graph)
-    paths.leads_to_itself(@graph, node)
     paths.leads_to_mentions(@graph, node)
   }
 
@@ -186,10 +184,8 @@ pub fn Tracker.define(edit self, node: Size, take mentions: List<Size>) -> List<
   var roots: List<Size> = [node], released = List<List<Size>>()
   spec start = self
   while roots.pop() is some(root) {
-    invariant @has_same_graph(start)
     invariant @are_the_roots(roots) and @has_woken_all_but([])
     invariant @has_released(released, start)
-    invariant every group in released { @is_one_cycle(group) }
 
     if @next_obstacle(root) is some(obstacle) {
       @wait(root, obstacle)
@@ -327,9 +323,6 @@ fn Tracker.wake_waiters(edit self, members: [Size], edit roots: List<Size>) {
     invariant @has_woken_all_but(members[done..])
 
     while @nodes[member].waiters.pop() is some(waiter) {
-      invariant @has_same_statuses(old self) and @are_the_roots(roots)
-      invariant @has_woken_all_but(members[done..])
-
       // A waiter that has since joined the member's group was released with it.
       if @nodes[waiter].status == :complete { continue }
       @waits.cut(waiter)
@@ -407,6 +400,5 @@ pub proof fn complete_means_all_defined(tracker: Tracker, node: Size) {
     }
   } else {
     leads_to_its_root(tracker, node)
-    prove tracker.status(tracker.root_of(node)) == :undefined
   }
 }

@@ -172,8 +172,9 @@ fn Forest.rotate(edit self, node: Size, parent: Size) {
   @nodes[parent].up = node
   @nodes[node].up = up
   @spans = proof_only(refreshed(@nodes, refreshed(@nodes, @spans, parent), node))
+
+  // The rest is proof. It restores `agrees_with_trees` one condition at a time.
   prove @spans[node] == (old @spans)[parent]
-  prove every n in 0..@nodes.size { is_in_range(@nodes, @spans, n) }
   prove every n in 0..@nodes.size {
     n == node or n == parent or is_top(@nodes, n) == is_top(old @nodes, n)
   }

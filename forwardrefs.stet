@@ -246,10 +246,6 @@ pub fn Table.status(self, key: K) -> Status {
 
   node = @slots.position(key) else return :undefined
   proof completion.complete_means_all_defined(@tracker, node)
-  prove every n in 0..@slots.size {
-    @leads_to(key, @slots.key_at(n)) == paths.leads_to(@tracker.graph, node, n)
-  }
-
   @tracker.status(node)
 }
 

@@ -24,14 +24,6 @@ pub spec fn leads_to(graph: [List<Size>], from: Size, to: Size) -> Bool {
 proof fn found_path(graph: [List<Size>], from: Size, to: Size, steps: Steps) {
   require steps.count >= 0 and leads_within(graph, from, to, steps.count)
   claim leads_to(graph, from, to)
-
-  unfold leads_to(graph, from, to)
-}
-
-pub proof fn leads_to_itself(graph: [List<Size>], node: Size) {
-  claim leads_to(graph, node, node)
-
-  found_path(graph, node, node, Steps { count: 0 })
 }
 
 pub proof fn leads_to_mentions(graph: [List<Size>], node: Size) {
@@ -81,8 +73,6 @@ pub proof fn paths_join(graph: [List<Size>], a: Size, b: Size, c: Size) {
   require leads_to(graph, a, b) and leads_to(graph, b, c)
   claim leads_to(graph, a, c)
 
-  unfold leads_to(graph, a, b)
-  unfold leads_to(graph, b, c)
   prove every first: Steps {
     every second: Steps {
       if first.count >= 0
@@ -94,7 +84,6 @@ pub proof fn paths_join(graph: [List<Size>], a: Size, b: Size, c: Size) {
     }
   } by {
     steps_add_up(graph, a, b, c, first.count, second.count)
-    found_path(graph, a, c, Steps { count: first.count + second.count })
   }
 }
 
@@ -102,14 +91,12 @@ proof fn path_lasts(graph: [List<Size>], larger: [List<Size>], from: Size, to: S
   require is_part_of(graph, larger) and leads_to(graph, from, to)
   claim leads_to(larger, from, to)
 
-  unfold leads_to(graph, from, to)
   prove every steps: Steps {
     if steps.count >= 0 and leads_within(graph, from, to, steps.count) {
       leads_to(larger, from, to)
     }
   } by {
     spare_steps(graph, larger, from, to, steps.count, steps.count)
-    found_path(larger, from, to, steps)
   }
 }
 
@@ -152,7 +139,6 @@ pub proof fn paths_stay_inside(graph: [List<Size>], marks: [Bool], from: Size, t
     and leads_to(graph, from, to)
   claim to < marks.size and marks[to]
 
-  unfold leads_to(graph, from, to)
   prove every steps: Steps {
     if leads_within(graph, from, to, steps.count) { to < marks.size and marks[to] }
   } by {

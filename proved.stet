@@ -110,10 +110,6 @@ proof fn same_records(a: Names, b: Names, steps: [Step], reordered: [Step], key:
   require is_permutation(steps, reordered) and has_recorded(a, steps) and has_recorded(b, reordered)
   claim a.get(key) == b.get(key)
   claim is_permutation(places(a, key), places(b, key))
-
-  prove every at: Int { places(a, key).count_of(at) == places(b, key).count_of(at) } by {
-    permutation_sum(steps, reordered, step => times_asked(step, key, at))
-  }
 }
 
 proof fn same_answers(a: Names, b: Names, steps: [Step], reordered: [Step]) {

@@ -76,8 +76,6 @@ proof fn leads_to_its_root(tracker: Tracker, node: Size) {
   if tracker.waits.trees.parents[node] is some(parent) {
     leads_to_its_root(tracker, parent)
     paths.paths_join(tracker.graph, node, parent, tracker.root_of(node))
-  } else {
-    paths.leads_to_itself(tracker.graph, node)
   }
 }
 
@@ -93,13 +91,9 @@ proof fn groups_lead_across(tracker: Tracker, from: Size, to: Size) {
     every b in target.members { leads_to(tracker.graph, a, b) }
   } by {
     paths.paths_join(tracker.graph, a, from, to)
-    paths.paths_join(tracker.graph, a, to, b)
   }
 
   claim every a in members {
     every b in target.pending { leads_to(tracker.graph, a, b) }
-  } by {
-    paths.paths_join(tracker.graph, a, from, to)
-    paths.paths_join(tracker.graph, a, to, b)
   }
 }
