@@ -1,2 +1,68 @@
 # forwardrefs
-A write-once map whose keys can be used before they're defined. SPEC.md describes it.
+A write-once map whose keys can be used before they're defined, for importers and document builders that meet a reference before the thing that it names.
+
+You record uses with their locations, and define keys with values that may mention other keys. An entry is *complete* once it and everything that it leads to are defined. Each definition announces the entries that it completes, and entries that refer to each other come out together. Finishing gives the whole map, or else the missing keys with every place that asked for them.
+
+## Using it
+Add the package to your program with `stet add DIR scope/forwardrefs`, where DIR is this folder.
+
+```stet
+import scope/forwardrefs { Mention, Table }
+
+fn main() {
+  // The three types are the key's, the value's and the location's, which here is a line number.
+  var table = Table<Text, Text, Int>.new()
+  table.use("hen", 1)
+
+  // This announces nothing, since "egg" isn't defined yet.
+  _ = table.define("hen", "lays an egg", 2, [Mention { key: "egg", at: 2 }])
+
+  for group in table.define("egg", "hatches into a hen", 3, [Mention { key: "hen", at: 3 }]) {
+    Console.print("complete: {group.join(", ")}")  // complete: egg, hen
+  }
+
+  table.use("fox", 4)
+  meanings = table.finish() catch unresolved {
+    Console.print("{unresolved}")  // fox isn't defined, but is used at 4
+    return
+  }
+
+  Console.print("{meanings.size} entries")
+}
+```
+
+demo/main.stet is a longer example, which imports a glossary.
+
+| Call | What it does |
+|-|-|
+| `use(key, at)` | Records a use from outside any definition. It returns the key's status, since a key that's already complete won't be announced again. |
+| `define(key, value, at, mentions)` | Defines a key, and records each mention as a use. It returns the keys that have just become complete, in sorted groups, with each group after the ones that it leads to. If the key is already defined, it fails with `Duplicate { key, first, second }`. |
+| `status(key)` | Returns `:undefined`, `:waiting` or `:complete`. |
+| `get(key)`, `defined_at(key)` | Return a defined key's value and location, even if it's still waiting. |
+| `uses(key)` | Says who has asked for a key: each place, and the key whose definition it's in, if any. Use it to patch those places when the key is announced. |
+| `missing()` | Returns the keys that have been asked for but aren't defined yet, with their places. |
+| `finish()` | Takes the table, and returns a Map of every value. If any key is missing, it fails with `Unresolved { missing }`. |
+
+The table doesn't look inside a value, so pass every key that it refers to as a mention.
+
+The map, the missing keys and their places are all sorted, so keys and locations need `<`. Text, numbers and tuples such as `(file, line)` have it, and so does a record that says `is Ordered`. A value can be of any type that owns its data, and is never copied by `define`.
+
+Recording n keys and uses takes O(n log n) time in all, whatever their order, and nothing is recursive. A million keys took under a second as a chain or a ring, and about four seconds with three random mentions each, in under 450 MB. `missing()` looks at every key, so don't call it after each definition.
+
+## What's proved
+- A second definition of a key is refused, reports both locations and changes nothing. A first one is always accepted.
+- An entry is complete exactly when it and everything that it leads to are defined.
+- A definition announces just the entries that it makes complete, once each. They stay complete, and `use` completes nothing, so no entry is announced early, late or twice.
+- The keys in a group all lead to each other, and none refers to a key in a later group.
+- Every use is recorded, with its place and the definition that it's in.
+- `finish` fails exactly when a key is missing, and then lists just the missing keys, each with every place that asked for it. Otherwise its map has just the definitions.
+- If no key is defined twice, any order of the same uses and definitions finishes with the same map or the same missing keys, in the same order (proved.stet).
+- `use`, `define`, `status`, `missing` and `finish` never panic, as long as memory lasts.
+
+These are proved for tables with Text keys, Int values and Int locations. The code is the same for other types.
+
+## What's only tested
+- That every call ends, and how long it takes. test/large.stet runs a million keys in eight awkward shapes.
+- The wording of the two failures' messages.
+
+The tests also compare the table with plain models, on every graph of four keys and on generated histories.
