@@ -9,6 +9,9 @@
 //
 // In all, n nodes and mentions take O(n log n) time. The idea is from Stanford and Veanes,
 // "Incremental Dead State Detection in Logarithmic Time".
+//
+// The functions here and in the forest are `internal` and not `pub`. A `proved require` on a `pub`
+// function would have to be proved again by each importer, for their own types of key and location.
 
 part proofs/completion
 
@@ -118,7 +121,7 @@ pub type Tracker {
     }
   }
 
-pub fn Tracker.new() -> Tracker {
+internal fn Tracker.new() -> Tracker {
   claim result.size() == 0 and result.is_settled()
 
   Tracker {
@@ -130,16 +133,16 @@ pub fn Tracker.new() -> Tracker {
   }
 }
 
-pub fn Tracker.size(self) -> Size { @nodes.size }
+internal fn Tracker.size(self) -> Size { @nodes.size }
 
-pub fn Tracker.status(self, node: Size) -> Status {
+internal fn Tracker.status(self, node: Size) -> Status {
   require node < @size()
 
   @nodes[node].status
 }
 
 // Adds undefined nodes until there are at least `size`.
-pub fn Tracker.grow_to(edit self, size: Size) {
+internal fn Tracker.grow_to(edit self, size: Size) {
   claim @size() == max(size, (old self).size()) and @only_grew_from(old self)
   claim if (old self).is_settled() { @is_settled() }
 
@@ -156,7 +159,7 @@ pub fn Tracker.grow_to(edit self, size: Size) {
 }
 
 // Defines a node, and returns the groups that this completes, each after those that it leads to.
-pub fn Tracker.define(edit self, node: Size, take mentions: List<Size>) -> List<List<Size>> {
+internal fn Tracker.define(edit self, node: Size, take mentions: List<Size>) -> List<List<Size>> {
   require node < @size() and @status(node) == :undefined
   proved require every mention in mentions { mention < @size() }
   proved require @is_settled()

@@ -39,14 +39,14 @@ pub spec fn Trees.root_of(self, node: Size) -> Size {
   if @parents[node] is some(parent) { @root_of(parent) } else { node }
 }
 
-pub fn Forest.new() -> Forest {
+internal fn Forest.new() -> Forest {
   claim result.trees.parents.is_empty()
 
   Forest { nodes: [], trees: proof_only(Trees { parents: [], ranks: [] }), spans: proof_only([]) }
 }
 
 // Adds a node that's a tree by itself.
-pub fn Forest.add(edit self) {
+internal fn Forest.add(edit self) {
   claim @trees.parents == old @trees.parents + [none]
 
   @trees = proof_only(Trees { parents: @trees.parents + [none], ranks: @trees.ranks + [0] })
@@ -55,7 +55,7 @@ pub fn Forest.add(edit self) {
 }
 
 // Makes a root the child of a node in another tree.
-pub fn Forest.link(edit self, root: Size, parent: Size) {
+internal fn Forest.link(edit self, root: Size, parent: Size) {
   proved require root < @nodes.size and parent < @nodes.size
   proved require @trees.parents[root] is none and @trees.root_of(parent) != root
   claim @trees.parents == (old @trees).parents.with_item_at(root, some(parent))
@@ -68,7 +68,7 @@ pub fn Forest.link(edit self, root: Size, parent: Size) {
 }
 
 // Takes a node away from its parent, so that it becomes a root.
-pub fn Forest.cut(edit self, child: Size) {
+internal fn Forest.cut(edit self, child: Size) {
   proved require child < @nodes.size and @trees.parents[child] is not none
   claim @trees.parents == (old @trees).parents.with_item_at(child, none)
 
@@ -80,7 +80,7 @@ pub fn Forest.cut(edit self, child: Size) {
   @spans = proof_only(refreshed(@nodes, @spans, child))
 }
 
-pub fn Forest.root(edit self, node: Size) -> Size {
+internal fn Forest.root(edit self, node: Size) -> Size {
   proved require node < @nodes.size
   claim @trees == old @trees and result == @trees.root_of(node)
 

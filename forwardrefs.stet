@@ -97,7 +97,10 @@ pub fn Table.define(
   // A key is only defined once.
   claim fails == ((old self).get(key) is not none)
   claim if (old self).defined_at(key) is some(first) {
-    fails Duplicate(error) and error.key == key and error.first == first and error.second == old at
+    fails Duplicate(error)
+      and error.key == key
+      and identical(error.first, first)
+      and identical(error.second, old at)
   }
 
   claim if fails { identical(self, old self) }
