@@ -45,7 +45,7 @@ demo/main.stet is a longer example, which imports a glossary.
 
 The table doesn't look inside a value, so pass every key that it refers to as a mention.
 
-The map, the missing keys and their places are all sorted, so keys and locations need `<`. Text, numbers and tuples such as `(file, line)` have it, and so does a record that says `is Ordered`. A value can be of any type that owns its data, and is never copied by `define`.
+The map, the missing keys and their places are all sorted, so keys and locations need `<`. Text, numbers and tuples such as `(file, line)` have it, and so does a record that says `is Ordered`. A value can be of any type that owns its data, even one that can't be copied.
 
 Recording n keys and uses takes O(n log n) time in all, whatever their order, and nothing is recursive. A million keys took under a second as a chain or a ring, and about four seconds with three random mentions each, in under 450 MB. `missing()` looks at every key, so don't call it after each definition.
 
