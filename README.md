@@ -63,6 +63,7 @@ These are proved for tables with Text keys, Int values and Int locations. The co
 
 ## What's only tested
 - That every call ends, and how long it takes. test/large.stet runs a million keys in eight awkward shapes.
+- That a program with other types can be released, and gets the right answers. test/importer.sh tries list and record keys, float and uncopyable values, and float and tuple locations.
 - The wording of the two failures' messages.
 
 The tests also compare the table with plain models, on every graph of four keys and on generated histories.

@@ -12,6 +12,7 @@
 //
 // The functions here and in the forest are `internal` and not `pub`. A `proved require` on a `pub`
 // function would have to be proved again by each importer, for their own types of key and location.
+// test/importer.sh fails if that happens.
 
 part proofs/completion
 

@@ -1,0 +1,69 @@
+#!/bin/sh
+# Adds the package to a new program that has types of its own, and releases and runs that program.
+#
+# A `must not panic` line in the package, or a `proved require` on a `pub` function, would make that
+# release prove the package again for those types, and it would fail for floats and lists.
+set -eu
+
+package=$PWD
+scratch=$(mktemp -d)
+trap 'rm -rf "$scratch"' EXIT
+
+stet new "$scratch/importer" tool empty
+cd "$scratch/importer"
+stet add "$package" scope/forwardrefs
+
+cat > src/main.stet <<'END'
+import scope/forwardrefs { Mention, Table }
+
+data Id { kind: Text, number: Int }
+
+Id is Ordered
+
+unique type Mesh { scale: F64 }
+
+// Calls every function of the table, since a release only looks at those that a program reaches.
+fn try_table<K: Key + Ordered + Copy + Owned + Shown, V: Owned, L: Ordered + Copy + Owned + Shown>(
+  keys: (K, K),
+  places: (L, L),
+  make_value: fn() -> V,
+) {
+  (hen, egg) = keys
+  (early, late) = places
+  var table = Table<K, V, L>.new()
+  table.use(egg, late)
+  _ = table.define(hen, make_value(), early, [Mention { key: egg, at: early }])
+  Console.print("{table.status(hen)}, with {table.uses(egg).size} uses of {table.missing()[0].key}")
+  _ = table.define(hen, make_value(), late) catch duplicate { Console.print("{duplicate}") }
+  Console.print("{table.define(egg, make_value(), late, [Mention { key: hen, at: late }])}")
+  if table.get(egg) is none or table.defined_at(egg) != late { panic("the definition was lost") }
+  Console.print("{table.finish().keys()}")
+
+  var unfinished = Table<K, V, L>.new()
+  for place in [late, early] { unfinished.use(egg, place) }
+  _ = unfinished.finish() catch unresolved { Console.print("{unresolved}") }
+}
+
+fn main() {
+  paths: (List<Text>, List<Text>) = (["farm", "hen"], ["farm", "egg"])
+  try_table(paths, (0.5, 1.5), () => 2.5) catch _ { panic("a call with lists and floats failed") }
+
+  ids = (Id { kind: "hen", number: 1 }, Id { kind: "egg", number: 2 })
+  try_table(ids, ((Text("coop"), 9), (Text("yard"), 1)), () => Mesh { scale: 2.0 })
+}
+END
+
+stet release
+out/main > printed
+diff -u - printed <<'END'
+waiting, with 2 uses of ["farm", "egg"]
+["farm", "hen"] is defined at 0.5, and again at 1.5
+[[["farm", "egg"], ["farm", "hen"]]]
+[["farm", "egg"], ["farm", "hen"]]
+["farm", "egg"] isn't defined, but is used at 0.5, 1.5
+waiting, with 2 uses of Id { kind: "egg", number: 2 }
+Id { kind: "hen", number: 1 } is defined at ("coop", 9), and again at ("yard", 1)
+[[Id { kind: "egg", number: 2 }, Id { kind: "hen", number: 1 }]]
+[Id { kind: "egg", number: 2 }, Id { kind: "hen", number: 1 }]
+Id { kind: "egg", number: 2 } isn't defined, but is used at ("coop", 9), ("yard", 1)
+END
