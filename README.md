@@ -57,12 +57,12 @@ Recording n keys and uses takes O(n log n) time in all, whatever their order, an
 - Every use is recorded, with its place and the definition that it's in.
 - `finish` fails exactly when a key is missing, and then lists just the missing keys, each with every place that asked for it. Otherwise its map has just the definitions.
 - If no key is defined twice, any order of the same uses and definitions finishes with the same map or the same missing keys, in the same order (proved.stet).
-- `use`, `define`, `status`, `missing` and `finish` never panic, as long as memory lasts.
+- Every call of the table's functions ends, and none panics, as long as memory lasts.
 
 These are proved for tables with Text keys, Int values and Int locations. The code is the same for other types.
 
 ## What's only tested
-- That every call ends, and how long it takes. test/large.stet runs a million keys in eight awkward shapes.
+- How long a call takes. test/large.stet runs a million keys in eight awkward shapes.
 - That a program with other types can be released, and gets the right answers. test/importer.sh tries list and record keys, float and uncopyable values, and float and tuple locations.
 - The wording of the two failures' messages.
 

@@ -188,14 +188,18 @@ internal fn Tracker.define(edit self, node: Size, take mentions: List<Size>) -> 
   var roots: List<Size> = [node], released = List<List<Size>>()
   spec start = self
   while roots.pop() is some(root) {
+    decreases (@waiting_count(), roots.size)
     invariant @are_the_roots(roots) and @has_woken_all_but([])
     invariant @has_released(released, start)
 
+    spec before = self
     if @next_obstacle(root) is some(obstacle) {
       @wait(root, obstacle)
+      proof no_more_are_waiting(before, self, root)
     } else {
       members = @release(@nodes[root].group)
       @wake_waiters(members, edit roots)
+      proof no_more_are_waiting(before, self, root)
       released.push(members)
     }
   }
@@ -211,6 +215,7 @@ fn Tracker.next_obstacle(edit self, root: Size) -> Size? {
   claim if result is none { @groups[@nodes[root].group].pending.is_empty() }
 
   while @groups[@nodes[root].group].pending.last() is some(mention) {
+    decreases (@group_count(), @groups[@nodes[root].group].pending.size)
     invariant @has_same_waits(old self)
 
     group = @nodes[root].group
@@ -243,6 +248,7 @@ fn Tracker.merge_with_awaited(edit self, start: Size) {
   proved require @is_root(@root_of(start)) and @nodes[@root_of(start)].group != @nodes[start].group
   proved require leads_to(@graph, @root_of(start), start)
   claim @has_same_waits(old self)
+  claim @group_count() < (old self).group_count()
 
   proof head_is_above(self, start)
   lower = @nodes[start].group

@@ -88,6 +88,7 @@ internal fn Forest.root(edit self, node: Size) -> Size {
   proof spans_are_paths(self)
   var root = node
   while @nodes[root].left is some(left) {
+    decreases @spans[root].count
     invariant root < @nodes.size and @spans[root].first == @spans[node].first
 
     root = left
@@ -107,6 +108,7 @@ fn Forest.expose(edit self, node: Size) {
   @nodes[node].right = none
   @spans = proof_only(refreshed(@nodes, @spans, node))
   while @nodes[node].up is some(above) {
+    decreases @trees.ranks[@spans[node].first]
     invariant @trees == old @trees and is_top(@nodes, node)
 
     prove @trees.parents[@spans[node].first] == above
@@ -124,8 +126,12 @@ fn Forest.splay(edit self, node: Size) {
   proved require node < @nodes.size
   claim @trees == old @trees and is_top(@nodes, node) and @kept_tops(old self, node)
 
+  // The node's subtree grows at each pass, and no subtree outgrows the largest that there was.
+  spec most = largest_count(@spans)
   while @splay_parent(node) is some(parent) {
+    decreases most - @spans[node].count
     invariant @trees == old @trees and @kept_tops(old self, node)
+    invariant every span in @spans { span.count <= most }
 
     if @splay_parent(parent) is not some(grandparent) {
       @rotate(node, parent)
@@ -151,6 +157,7 @@ fn Forest.rotate(edit self, node: Size, parent: Size) {
   proved require node < @nodes.size and parent < @nodes.size
   proved require @nodes[parent].left == node or @nodes[parent].right == node
   claim @trees == old @trees and @has_lifted(old self, node, parent)
+  claim (old @spans)[node].count < @spans[node].count and @spans[parent].count < @spans[node].count
 
   up = @nodes[parent].up
   if up is some(above) {

@@ -59,6 +59,8 @@ pub type Table<K: Key + Ordered + Copy + Owned, V: Owned, L: Ordered + Copy + Ow
   }
 
 pub fn Table.new() -> Table<K, V, L> {
+  claim never panics
+  claim terminates
   claim every key: K { result.get(key) is none and result.uses(key).is_empty() }
 
   Table { slots: Map(), tracker: Tracker.new() }
@@ -68,6 +70,7 @@ pub fn Table.new() -> Table<K, V, L> {
 // the key's status, since one that's already complete won't be announced again.
 pub fn Table.use(edit self, key: K, take at: L) -> ignorable Status {
   claim never panics
+  claim terminates
   claim identical(@uses(key), (old self).uses(key) + [Use { at: old at }])
   claim every other: K {
     other == key or identical(@uses(other), (old self).uses(other))
@@ -93,6 +96,7 @@ pub fn Table.define(
   mentions: [Mention<K, L>] = [],
 ) -> List<List<K>> fails Duplicate<K, L> {
   claim never panics
+  claim terminates
 
   // A key is only defined once.
   claim fails == ((old self).get(key) is not none)
@@ -234,6 +238,7 @@ fn Table.sorted_keys(self, nodes: [Size]) -> List<K> {
 
 pub fn Table.status(self, key: K) -> Status {
   claim never panics
+  claim terminates
   claim (result == :undefined) == (@get(key) is none)
   claim (result == :complete) == @is_complete(key)
 
@@ -253,12 +258,25 @@ pub fn Table.status(self, key: K) -> Status {
 }
 
 // Returns a key's value as soon as it's defined, even if what it mentions isn't.
-pub fn Table.get(self, key: K) -> read V? { @slots.get(key)?.definition?.value }
+pub fn Table.get(self, key: K) -> read V? {
+  claim never panics
+  claim terminates
 
-pub fn Table.defined_at(self, key: K) -> read L? { @slots.get(key)?.definition?.at }
+  @slots.get(key)?.definition?.value
+}
+
+pub fn Table.defined_at(self, key: K) -> read L? {
+  claim never panics
+  claim terminates
+
+  @slots.get(key)?.definition?.at
+}
 
 // Returns every place that has asked for a key, in the order that they were recorded.
 pub fn Table.uses(self, key: K) -> [Use<K, L>] {
+  claim never panics
+  claim terminates
+
   if @slots.get(key) is some(slot) { slot.uses } else { [] }
 }
 
@@ -266,6 +284,7 @@ pub fn Table.uses(self, key: K) -> [Use<K, L>] {
 // each one's places. It looks at every key.
 pub fn Table.missing(self) -> List<Missing<K, L>> {
   claim never panics
+  claim terminates
   claim every missing in result { @is_missing(missing.key) }
   claim every key: K {
     if @is_missing(key) {
@@ -303,6 +322,7 @@ pub fn Table.missing(self) -> List<Missing<K, L>> {
 // Returns every key's value, sorted by key, or fails if any key is missing.
 pub fn Table.finish(take self) -> Map<K, V> fails Unresolved<K, L> {
   claim never panics
+  claim terminates
   claim fails == any key: K { (old self).is_missing(key) }
   claim if fails Unresolved(error) { error.missing == (old self).missing() }
   claim if succeeds {

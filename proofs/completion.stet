@@ -49,6 +49,23 @@ spec fn Tracker.can_wait(self, root: Size, obstacle: Size) -> Bool {
     and @groups[@nodes[root].group].pending.has(obstacle)
 }
 
+// Each release lowers this, and each merge lowers the next, which is why `define` ends.
+spec fn Tracker.waiting_count(self) -> Int { @nodes.count(node => node.status == :waiting) }
+
+spec fn Tracker.group_count(self) -> Int { @groups.count(group => not group.members.is_empty()) }
+
+proof fn no_more_are_waiting(before: Tracker, after: Tracker, node: Size) {
+  require before.size() == after.size() and node < before.size()
+  require every n in 0..before.size() {
+    after.status(n) != :waiting or before.status(n) == :waiting
+  }
+
+  claim after.waiting_count() <= before.waiting_count()
+  claim if before.status(node) == :waiting and after.status(node) != :waiting {
+    after.waiting_count() < before.waiting_count()
+  }
+}
+
 // Following the waits from a member leads to its group's head.
 proof fn head_is_above(tracker: Tracker, node: Size) {
   require node < tracker.size() and tracker.status(node) == :waiting

@@ -30,6 +30,13 @@ spec fn span_of(links: Links, spans: [Span], n: Size) -> Span {
   Span { first: left.first, last: right.last, count: left.count + 1 + right.count }
 }
 
+spec fn largest_count(spans: [Span]) -> Int {
+  claim every span in spans { span.count <= result }
+
+  last = spans.last() else return 0
+  max(largest_count(spans[..spans.size - 1]), last.count)
+}
+
 spec fn refreshed(nodes: [Links], spans: [Span], n: Size) -> [Span] {
   require n < nodes.size and n < spans.size
 
