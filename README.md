@@ -53,7 +53,7 @@ Recording n keys and uses takes O(n log n) time in all, whatever their order, an
 - A second definition of a key is refused, reports both locations and changes nothing. A first one is always accepted.
 - An entry is complete exactly when it and everything that it leads to are defined.
 - A definition announces just the entries that it makes complete, once each. They stay complete, and `use` completes nothing, so no entry is announced early, late or twice.
-- The keys in a group all lead to each other, and none refers to a key in a later group.
+- Entries that lead to each other are always announced in one group, and a group has no others. All else that a group leads to was announced before it, in an earlier group or by an earlier call.
 - Every use is recorded, with its place and the definition that it's in.
 - `finish` fails exactly when a key is missing, and then lists just the missing keys, each with every place that asked for it. Otherwise its map has just the definitions.
 - If no key is defined twice, any order of the same uses and definitions finishes with the same map or the same missing keys, in the same order (proved.stet).

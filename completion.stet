@@ -173,6 +173,7 @@ internal fn Tracker.define(edit self, node: Size, take mentions: List<Size>) -> 
 
   claim @has_released(result, old self)
   claim every group in result { @is_one_cycle(group) }
+  claim @has_released_whole_cycles(result, old self)
 
   @nodes[node].status = :waiting
   @graph = proof_only(@graph.with_item_at(node, mentions))
@@ -204,6 +205,7 @@ internal fn Tracker.define(edit self, node: Size, take mentions: List<Size>) -> 
     }
   }
 
+  proof cycles_are_released_whole(self, released, old self)
   released
 }
 
@@ -376,6 +378,27 @@ pub spec fn Tracker.has_released(self, groups: [List<Size>], before: Tracker) ->
         }
       }
     })
+}
+
+// Whether all that leads back to a group is in it, and all else that it leads to was released
+// first.
+pub spec fn Tracker.has_released_whole_cycles(self, groups: [List<Size>], before: Tracker) -> Bool {
+  opaque
+
+  every j, group in groups {
+    every a in group {
+      every b in 0..@size() {
+        if leads_to(@graph, a, b) and not group.has(b) {
+          not leads_to(@graph, b, a) and is_released(groups[..j], before, b)
+        }
+      }
+    }
+  }
+}
+
+pub spec fn is_released(groups: [List<Size>], before: Tracker, node: Size) -> Bool {
+  node < before.size()
+    and (before.status(node) == :complete or any group in groups { group.has(node) })
 }
 
 pub spec fn has_no_repeats(nodes: [Size]) -> Bool {

@@ -6,6 +6,8 @@
 
 pub module
 
+part proofs/forwardrefs
+
 import ./completion { Tracker }
 import ./paths
 
@@ -168,12 +170,18 @@ pub fn Table.define(
     }
   }
 
+  // Entries that lead to each other are always announced together, and after all else that they
+  // lead to.
+  claim if succeeds { @keeps_cycles_together(result) }
+  claim if succeeds { @puts_dependencies_first(result, old self) }
+
   if @defined_at(key) is some(first) { fail Duplicate { key, first, second: at } }
 
   mentioned = @record_all(mentions, key)
   node = @slots.position_or_insert(key, Slot {})
   @tracker.grow_to(@slots.size)
   @slots.value_at(node).definition = Definition { value, at }
+  spec tracker_before = @tracker
   groups = @tracker.define(node, mentioned)
   announced = groups.map(group => @sorted_keys(group))
   prove every i, group in groups { @are_keys_of(announced[i], group) }
@@ -183,6 +191,7 @@ pub fn Table.define(
     }
   }
 
+  proof cycles_of_keys(self, old self, announced, groups, tracker_before)
   announced
 }
 
@@ -396,6 +405,34 @@ pub spec fn Table.leads_to(self, key: K, other: K) -> Bool {
 
 pub spec fn Table.is_complete(self, key: K) -> Bool {
   @slots.position(key) is some(node) and @tracker.status(node) == :complete
+}
+
+// Whether each group has every key that its own keys lead to and that leads back.
+pub spec fn Table.keeps_cycles_together(self, groups: [List<K>]) -> Bool {
+  opaque
+
+  every group in groups {
+    every a in group {
+      every b: K {
+        if @leads_to(a, b) and @leads_to(b, a) { group.has(b) }
+      }
+    }
+  }
+}
+
+// Whether all else that a group leads to is in an earlier group, or was already complete.
+pub spec fn Table.puts_dependencies_first(self, groups: [List<K>], before: Table<K, V, L>) -> Bool {
+  opaque
+
+  every j, group in groups {
+    every a in group {
+      every b: K {
+        if @leads_to(a, b) and not group.has(b) {
+          before.is_complete(b) or any earlier in groups[..j] { earlier.has(b) }
+        }
+      }
+    }
+  }
 }
 
 pub spec fn is_ascending<K: Ordered>(keys: [K]) -> Bool {

@@ -114,3 +114,51 @@ proof fn groups_lead_across(tracker: Tracker, from: Size, to: Size) {
     every b in target.pending { leads_to(tracker.graph, a, b) }
   }
 }
+
+// Whether the only change to the graph is at nodes that weren't complete.
+spec fn Tracker.kept_complete_nodes(self, before: Tracker) -> Bool {
+  @size() == before.size() and every n in 0..@size() {
+    before.status(n) != :complete or @graph[n] == before.graph[n]
+  }
+}
+
+// What had been released after the first few groups only leads to more of the same.
+proof fn released_nodes_stay_inside(
+  tracker: Tracker,
+  groups: [List<Size>],
+  before: Tracker,
+  count: Int,
+  from: Size,
+  to: Size,
+) {
+  require tracker.has_released(groups, before) and tracker.kept_complete_nodes(before)
+  require 0 <= count <= groups.size
+  require is_released(groups[..count], before, from) and leads_to(tracker.graph, from, to)
+  claim is_released(groups[..count], before, to)
+
+  marks = range_list(0, tracker.size()).map(n => is_released(groups[..count], before, n))
+  prove paths.is_closed(tracker.graph, marks)
+  paths.paths_stay_inside(tracker.graph, marks, from, to)
+}
+
+proof fn cycles_are_released_whole(tracker: Tracker, groups: [List<Size>], before: Tracker) {
+  require tracker.has_released(groups, before) and tracker.kept_complete_nodes(before)
+  claim tracker.has_released_whole_cycles(groups, before)
+
+  prove every j, group in groups {
+    every a in group {
+      every b in 0..tracker.size() {
+        if leads_to(tracker.graph, a, b) and not group.has(b) {
+          not leads_to(tracker.graph, b, a) and is_released(groups[..j], before, b)
+        }
+      }
+    }
+  } by {
+    released_nodes_stay_inside(tracker, groups, before, j + 1, a, b)
+    prove is_released(groups[..j], before, b)
+    prove not is_released(groups[..j], before, a)
+    if leads_to(tracker.graph, b, a) {
+      released_nodes_stay_inside(tracker, groups, before, j, b, a)
+    }
+  }
+}
