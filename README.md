@@ -50,16 +50,16 @@ The map, the missing keys and their places are all sorted, so keys and locations
 Recording n keys and uses takes O(n log n) time in all, whatever their order, and nothing is recursive. A million keys took under a second as a chain or a ring, and about four seconds with three random mentions each, in under 450 MB. `missing()` looks at every key, so don't call it after each definition.
 
 ## What's proved
-- A second definition of a key is refused, reports both locations and changes nothing. A first one is always accepted.
+- A second definition of a key is refused, reports both locations and changes nothing. A first one is always accepted, and no later call changes it.
 - An entry is complete exactly when it and everything that it leads to are defined.
-- A definition announces just the entries that it makes complete, once each. They stay complete, and `use` completes nothing, so no entry is announced early, late or twice.
+- A definition announces just the entries that it makes complete, once each. They stay complete, and `use` completes nothing, so no entry is announced early, late or twice, in any history of calls.
 - Entries that lead to each other are always announced in one group, and a group has no others. All else that a group leads to was announced before it, in an earlier group or by an earlier call.
 - Every use is recorded, with its place and the definition that it's in.
-- `finish` fails exactly when a key is missing, and then lists just the missing keys, each with every place that asked for it. Otherwise its map has just the definitions.
+- `finish` fails exactly when a key is missing, and then lists just the missing keys, each with every place that asked for it. Otherwise its map has just the definitions, and every one of them has been announced.
 - If no key is defined twice, any order of the same uses and definitions finishes with the same map or the same missing keys, in the same order (proved.stet).
 - Every call of the table's functions ends, and none panics, as long as memory lasts.
 
-These are proved for tables with Text keys, Int values and Int locations. The code is the same for other types.
+These are proved for tables with Text keys, Int values and Int locations, and test/proved_types.sh checks that no function is left out. The code is the same for other types.
 
 ## What's only tested
 - How long a call takes. test/large.stet runs a million keys in eight awkward shapes.

@@ -338,6 +338,11 @@ pub fn Table.finish(take self) -> Map<K, V> fails Unresolved<K, L> {
     every key: K { identical(result.get(key), (old self).get(key)) }
   }
 
+  // No entry in the map is still waiting to be announced.
+  claim if succeeds {
+    every key: K { result.has(key) == (old self).is_complete(key) }
+  }
+
   claim if succeeds {
     every j in 0..result.size {
       every i in 0..j { result.key_at(i) < result.key_at(j) }
@@ -348,6 +353,10 @@ pub fn Table.finish(take self) -> Map<K, V> fails Unresolved<K, L> {
   if not missing.is_empty() { fail Unresolved { missing } }
 
   prove every key, slot in @slots { not @is_missing(key) and slot.definition is not none }
+  prove every node in 0..@slots.size { @tracker.status(node) == :complete } by {
+    completion.complete_means_all_defined(@tracker, node)
+  }
+
   var slots = @slots.into_list(), values = Map<K, V>()
   slots.sort_with((a, b) => a.0 < b.0)
   spec sorted = slots

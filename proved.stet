@@ -1,5 +1,8 @@
-// The proof that the order of definitions doesn't matter. The package's users can't import this.
-import ./forwardrefs { Duplicate, Mention, Status, Table }
+// The rules that are about a whole history of calls. The package's users can't import this.
+//
+// A generic function's claims are proved for the types that it's called with, so the code here has
+// to call each of the table's functions.
+import ./forwardrefs { Duplicate, Mention, Table }
 
 pub data Definition { key: Text, value: Int, at: Int, mentions: List<Mention<Text, Int>> }
 pub type Step = use(Mention<Text, Int>) | define(Definition)
@@ -27,8 +30,44 @@ pub fn order_is_ignored(steps: [Step], reordered: [Step]) -> Bool {
   first_map.into_list() == second_map.into_list()
 }
 
-// A generic function's claims are only proved if something calls it.
-pub fn status_of(table: Names, key: Text) -> Status { table.status(key) }
+// Whether any steps, even with refused definitions among them, announce a key once if they complete
+// it and otherwise never. If the table can then finish, its map has just the keys that were
+// announced.
+pub fn is_announced_once(steps: [Step], key: Text) -> Bool {
+  claim succeeds and result
+
+  var table = Names.new(), times = 0
+  for step in steps {
+    invariant times == Int(table.is_complete(key))
+
+    groups = apply(edit table, step) catch _ { continue }
+    times += groups.sum(group => group.count(each => each == key))
+  }
+
+  if times != Int(table.status(key) == :complete) { return false }
+  values = table.finish() catch _ { return true }
+  times == Int(values.has(key))
+}
+
+// Whether any steps leave a defined key with the same value and location, and lose none of its
+// uses.
+pub fn first_definition_stands(before: Names, steps: [Step], key: Text) -> Bool {
+  claim succeeds and result
+
+  if before.get(key) is none { return true }
+
+  var table = copy before
+  for step in steps {
+    invariant table.has_same_definition(before, key)
+      and table.uses(key).starts_with(before.uses(key))
+
+    _ = apply(edit table, step) catch _ { continue }
+  }
+
+  table.get(key) == before.get(key)
+    and table.defined_at(key) == before.defined_at(key)
+    and table.uses(key).starts_with(before.uses(key))
+}
 
 fn table_after(steps: [Step]) -> Names {
   proved require defines_each_once(steps)
@@ -39,13 +78,13 @@ fn table_after(steps: [Step]) -> Names {
     invariant has_recorded(table, steps[..done])
 
     proof if step is :define(definition) { is_first_definition(steps, done, definition.key) }
-    apply(edit table, step)
+    _ = apply(edit table, step)
   }
 
   table
 }
 
-fn apply(edit table: Names, step: Step) fails Duplicate<Text, Int> {
+fn apply(edit table: Names, step: Step) -> List<List<Text>> fails Duplicate<Text, Int> {
   claim fails == (step is :define(definition) and (old table).get(definition.key) is not none)
   claim every key: Text {
     fails
@@ -65,10 +104,33 @@ fn apply(edit table: Names, step: Step) fails Duplicate<Text, Int> {
     }
   }
 
+  claim if fails { identical(table, old table) }
+  claim every key: Text {
+    table.uses(key).starts_with((old table).uses(key))
+      and ((old table).get(key) is none or table.has_same_definition(old table, key))
+  }
+
+  claim if succeeds {
+    every key: Text {
+      times_in(result, key) == Int(table.is_complete(key)) - Int((old table).is_complete(key))
+    }
+  }
+
   match step {
-    :use(mention) => table.use(mention.key, mention.at)
-    :define(definition) =>
-      _ = table.define(definition.key, definition.value, definition.at, definition.mentions)
+    :use(mention) => {
+      table.use(mention.key, mention.at)
+      []
+    }
+    :define(definition) => {
+      groups = table.define(definition.key, definition.value, definition.at, definition.mentions)
+      prove every key: Text {
+        times_in(groups, key) == Int(groups.any(group => group.has(key)))
+      } by {
+        counts_once(groups, key)
+      }
+
+      groups
+    }
   }
 }
 
@@ -82,6 +144,10 @@ pub spec fn defines_each_once(steps: [Step]) -> Bool {
 }
 
 spec fn places(table: Names, key: Text) -> [Int] { table.uses(key).map(use => use.at) }
+
+spec fn times_in(groups: [List<Text>], key: Text) -> Int {
+  groups.sum(group => group.count(each => each == key))
+}
 
 spec fn times_asked(step: Step, key: Text, at: Int) -> Int {
   match step {
@@ -129,4 +195,13 @@ proof fn is_first_definition(steps: [Step], at: Size, key: Text) {
 
   prove steps.count(step => defines(step, key))
     == steps[..at].count(step => defines(step, key)) + steps[at..].count(step => defines(step, key))
+}
+
+proof fn counts_once(groups: [List<Text>], key: Text) {
+  require every group in groups { forwardrefs.is_ascending(group) }
+  require every j, later in groups {
+    every earlier in groups[..j] { not (earlier.has(key) and later.has(key)) }
+  }
+
+  claim times_in(groups, key) == Int(groups.any(group => group.has(key)))
 }

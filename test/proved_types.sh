@@ -1,0 +1,24 @@
+#!/bin/sh
+# Checks that each of the table's functions is proved for the types that README.md names.
+#
+# If nothing in proved.stet led to one, `stet prove` would still pass, since it would prove that
+# function for Int keys instead.
+set -eu
+
+scratch=$(mktemp -d)
+trap 'rm -rf "$scratch"' EXIT
+
+# This works on a copy, since proving can change proofs/found/.
+cp -R ./*.stet proofs "$scratch"
+cd "$scratch"
+stet prove proved.stet --thorough -v > verdicts 2>&1 || { cat verdicts; exit 1; }
+
+names=$(sed -n 's/^pub fn \(Table\.[a-z_]*\).*/\1/p' forwardrefs.stet)
+[ -n "$names" ] || { echo "no functions were found in forwardrefs.stet"; exit 1; }
+
+for name in $names; do
+  if ! grep ': proved (for these instances: ' verdicts | grep -qF "$name<Text, Int, Int>"; then
+    echo "$name isn't proved for <Text, Int, Int>. Give it a claim, and call it in proved.stet."
+    exit 1
+  fi
+done
