@@ -62,7 +62,7 @@ Recording n keys and uses takes O(n log n) time in all, whatever their order, an
 These are proved for tables with Text keys, Int values and Int locations, and test/proved_types.sh checks that no function is left out. The code is the same for other types.
 
 ## What's only tested
-- How long a call takes. test/large.stet runs a million keys in eight awkward shapes.
+- The O(n log n) time. test/large.stet defines eight awkward shapes, and a table with half its keys missing, in four orders: a million keys in ascending order, and 250,000 in each of the others. It fails if a key costs 40 times what it does in a table of 500, which catches quadratic time but not an extra factor of log n.
 - That a program with other types can be released, and gets the right answers. test/importer.sh tries list and record keys, float and uncopyable values, and float and tuple locations.
 - The wording of the two failures' messages.
 

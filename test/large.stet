@@ -1,15 +1,38 @@
-// Fills tables with a million keys, in shapes that would overflow the stack of a recursive search,
-// or take hours if each definition searched the graph or walked a chain of waits.
+// Fills tables with up to a million keys, in shapes that would overflow the stack of a recursive
+// search, or take hours if each definition searched the graph or walked a chain of waits.
+//
+// It fails if a key costs much more in a large table than in a small one of the same shape. That's
+// measured in CPU time, so it doesn't depend on how fast or how busy the machine is.
 import forwardrefs { Mention, Table }
 import random
+import tasks
+import unix
 
-const size = 1_000_000
-const half = size / 2
+const small_size = 500
 
-// Keys are defined in ascending order, and each shape says what a key mentions.
+// In O(n log n) time a key would cost twice as much, and missing the caches multiplies that by up
+// to five. In quadratic time it would cost hundreds of times as much.
+const most_slowdown = 40
+
+// Each shape says what a key mentions.
 type Shape = forward_chain | backward_chain | ring | two_way_chain | hub | comb | ratchet | tangle
 
-fn mentioned_by(key: Int, shape: Shape, edit rng: random.Rng) -> List<Int> {
+type Order = ascending | descending | evens_first | shuffled
+
+fn keys_in(order: Order, size: Int) -> List<Int> {
+  var keys = List.filled_by(size, key => Int(key)), rng = random.new(2)
+  match order {
+    :ascending => {}
+    :descending => keys.reverse()
+    :evens_first => keys.sort_by_int(key => key % 2)
+    :shuffled => rng.shuffle(edit keys)
+  }
+
+  keys
+}
+
+fn mentioned_by(key: Int, shape: Shape, size: Int, edit rng: random.Rng) -> List<Int> {
+  half = size / 2
   is_last = key == size - 1
   match shape {
     :forward_chain => if is_last { [] } else { [key + 1] }
@@ -41,12 +64,12 @@ fn mentioned_by(key: Int, shape: Shape, edit rng: random.Rng) -> List<Int> {
   }
 }
 
-fn check(shape: Shape) {
-  start = Clock.monotonic()
+fn check_complete(shape: Shape, order: Order, size: Int) {
   var table = Table<Int, Int, Int>.new(), rng = random.new(1)
   var is_announced = List.filled(size, false), largest_group = 0
-  for key in 0..size {
-    mentions = mentioned_by(key, shape, edit rng).map(other => Mention { key: other, at: key })
+  for key in keys_in(order, size) {
+    mentions =
+      mentioned_by(key, shape, size, edit rng).map(other => Mention { key: other, at: key })
     for group in table.define(key, -key, key, mentions) {
       largest_group = max(largest_group, group.size)
       for member in group {
@@ -59,7 +82,7 @@ fn check(shape: Shape) {
 
   are_groups_right = match shape {
     :ring | :two_way_chain => largest_group == size
-    :tangle => largest_group > half
+    :tangle => largest_group > size / 2
     :forward_chain | :backward_chain | :hub | :comb | :ratchet => largest_group == 1
   }
 
@@ -67,9 +90,67 @@ fn check(shape: Shape) {
 
   values = table.finish()
   if values.size != size or values.any((key, value) => value != -key) { panic("the map is wrong") }
-  Console.print("{shape.name}: {Clock.monotonic() - start}")
+}
+
+// Only the even keys are defined. Each odd key is asked for twice, and -1 by every definition.
+fn check_missing(order: Order, size: Int) {
+  half = size / 2
+  var table = Table<Int, Int, Int>.new()
+  for n in keys_in(order, half) {
+    mentions = [Mention { key: 2 * n + 1, at: n }, Mention { key: -1, at: n }]
+    if not table.define(2 * n, 0, n, mentions).is_empty() { panic("a key was announced early") }
+    table.use(2 * n + 1, -n)
+  }
+
+  _ = table.finish() catch unresolved {
+    if unresolved.missing.size != half + 1 { panic("the wrong number of keys are missing") }
+    for i, missing in unresolved.missing {
+      places: List<Int> = if i == 0 { keys_in(:ascending, half) } else { [1 - i, i - 1] }
+      if missing.key != 2 * i - 1 or missing.places != places { panic("a missing key is wrong") }
+    }
+
+    if "{unresolved}".count("isn't defined") != half + 1 { panic("the message leaves out a key") }
+    return
+  }
+
+  panic("it finished")
+}
+
+fn cpu_nanos() -> Int { unix.Process.read_clock(:thread) }
+
+// Runs a check at a large size, and stops it if it's too slow for what a small size took.
+fn check_growth(name: Str, size: Int, check: concurrent fn(Int)) {
+  repeats = 40
+  start = cpu_nanos()
+  for _ in 0..repeats { check(small_size) }
+  large_start = cpu_nanos()
+  linear_nanos = (large_start - start) * size / (repeats * small_size)
+
+  limit = Duration.from_ms(most_slowdown * linear_nanos / 1_000_000)
+  tasks.isolated(limits: tasks.Limits { cpu: :total(limit) }, () => check(size)) catch stop {
+    Console.print("{name}, with {size} keys and a limit of {limit}: {stop}")
+    panic("a large check was stopped")
+  }
+
+  nanos = cpu_nanos() - large_start
+  slowdown = F64(nanos) / F64(linear_nanos)
+  Console.print(
+    "{name}: {nanos / 1_000_000} ms, or {slowdown.to_fixed(1)} times as long for each key"
+  )
 }
 
 fn main() {
-  for shape in Shape.all { check(shape) }
+  for order in Order.all {
+    // The other orders get fewer keys, to keep this script quick.
+    size = if order == :ascending { 1_000_000 } else { 250_000 }
+    for shape in Shape.all {
+      check_growth("{shape.name}, {order.name}", size, n => {
+        check_complete(shape, order, n) catch _ { panic("a definition or the finish failed") }
+      })
+    }
+
+    check_growth("missing keys, {order.name}", size, n => {
+      check_missing(order, n) catch _ { panic("a definition failed") }
+    })
+  }
 }
