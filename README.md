@@ -63,7 +63,7 @@ These are proved for tables with Text keys, Int values and Int locations, and te
 
 ## What's only tested
 - The O(n log n) time. test/large.stet defines eight awkward shapes, and a table with half its keys missing, in four orders: a million keys in ascending order, and 250,000 in each of the others. It fails if a key costs 40 times what it does in a table of 500, which catches quadratic time but not an extra factor of log n.
-- That a program with other types can be released, and gets the right answers. test/importer.sh tries list and record keys, float and uncopyable values, and float and tuple locations.
+- That a program with other types can be released, and gets the right answers. test/importer.sh tries list and record keys, float and uncopyable values, and float and tuple locations, in a program that says `must terminate`.
 - The wording of the two failures' messages.
 
 The tests also compare the table with plain models, on every graph of four keys and on generated histories.

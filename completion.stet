@@ -188,25 +188,45 @@ internal fn Tracker.define(edit self, node: Size, take mentions: List<Size>) -> 
   // These are the roots of the forest that are defined, and so have to wait or be released.
   var roots: List<Size> = [node], released = List<List<Size>>()
   spec start = self
-  while roots.pop() is some(root) {
-    decreases (@waiting_count(), roots.size)
+
+  // Each pass completes at least one node.
+  for pass in 0..@nodes.size {
     invariant @are_the_roots(roots) and @has_woken_all_but([])
     invariant @has_released(released, start)
+    invariant pass + @waiting_count() <= @size()
 
     spec before = self
-    if @next_obstacle(root) is some(obstacle) {
-      @wait(root, obstacle)
-      proof no_more_are_waiting(before, self, root)
-    } else {
-      members = @release(@nodes[root].group)
-      @wake_waiters(members, edit roots)
-      proof no_more_are_waiting(before, self, root)
-      released.push(members)
-    }
+    root = @next_ready(edit roots) else break
+    members = @release(@nodes[root].group)
+    @wake_waiters(members, edit roots)
+    proof fewer_are_waiting(before, self, root)
+    released.push(members)
   }
 
   proof cycles_are_released_whole(self, released, old self)
   released
+}
+
+// Takes roots off the list and makes each wait, until it finds one that has nothing to wait for.
+fn Tracker.next_ready(edit self, edit roots: List<Size>) -> Size? {
+  proved require @are_the_roots(roots) and @has_woken_all_but([])
+  claim @has_same_statuses(old self) and @has_woken_all_but([])
+  claim if result is some(root) {
+    @are_the_roots(roots + [root])
+      and @is_root(root)
+      and @groups[@nodes[root].group].pending.is_empty()
+  } else {
+    roots.is_empty() and @are_the_roots(roots)
+  }
+
+  while roots.pop() is some(root) {
+    invariant @has_same_statuses(old self) and @are_the_roots(roots) and @has_woken_all_but([])
+
+    obstacle = @next_obstacle(root) else return root
+    @wait(root, obstacle)
+  }
+
+  none
 }
 
 // Returns an incomplete node in another tree that a root's group mentions, if there is one.
@@ -216,19 +236,38 @@ fn Tracker.next_obstacle(edit self, root: Size) -> Size? {
   claim if result is some(obstacle) { @can_wait(root, obstacle) }
   claim if result is none { @groups[@nodes[root].group].pending.is_empty() }
 
-  while @groups[@nodes[root].group].pending.last() is some(mention) {
-    decreases (@group_count(), @groups[@nodes[root].group].pending.size)
-    invariant @has_same_waits(old self)
+  // Each pass merges two groups, and there are never more groups than nodes.
+  for pass in 0..@nodes.size {
+    invariant @has_same_waits(old self) and pass + @group_count() <= @size()
 
-    group = @nodes[root].group
-    if @nodes[mention].status == :complete or @nodes[mention].group == group {
-      _ = @groups[group].pending.pop()
-    } else if @waits.root(mention) == root {
-      // The waits from this mention lead back here. They're merged one at a time, from that end.
-      @merge_with_awaited(mention)
-    } else {
-      return mention
-    }
+    mention = @last_pending(@nodes[root].group) else break
+    if @waits.root(mention) != root { return mention }
+
+    // The waits from this mention lead back here. They're merged one at a time, from that end.
+    @merge_with_awaited(mention)
+  }
+
+  none
+}
+
+// Returns a group's last mention that's incomplete and outside it, and drops those after that one.
+fn Tracker.last_pending(edit self, group: Size) -> Size? {
+  proved require group < @size()
+  claim @has_same_waits(old self)
+    and @nodes == old @nodes
+    and @group_count() == (old self).group_count()
+  claim result == @groups[group].pending.last()
+  claim if result is some(mention) {
+    @status(mention) != :complete and @nodes[mention].group != group
+  }
+
+  while @groups[group].pending.last() is some(mention) {
+    decreases @groups[group].pending.size
+    invariant @has_same_waits(old self) and @nodes == old @nodes
+    invariant @group_count() == (old self).group_count()
+
+    if @nodes[mention].status != :complete and @nodes[mention].group != group { return mention }
+    _ = @groups[group].pending.pop()
   }
 
   none

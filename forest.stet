@@ -3,6 +3,9 @@
 //
 // Each tree is divided into paths that run away from its root. Each path is kept as a splay tree,
 // with the nodes that are nearer the root on the left.
+//
+// No walk meets a node twice, so each loop is written with the number of nodes as its limit, and is
+// proved to finish before that. An importer's check can't see why a `while` loop here would end.
 
 part proofs/forest
 
@@ -87,10 +90,12 @@ internal fn Forest.root(edit self, node: Size) -> Size {
   @expose(node)
   proof spans_are_paths(self)
   var root = node
-  while @nodes[root].left is some(left) {
-    decreases @spans[root].count
+  for pass in 0..@nodes.size {
     invariant root < @nodes.size and @spans[root].first == @spans[node].first
+    invariant pass + smaller_spans(@spans, root) < @nodes.size
 
+    left = @nodes[root].left else break
+    proof fewer_are_smaller(@spans, root, left)
     root = left
   }
 
@@ -107,10 +112,12 @@ fn Forest.expose(edit self, node: Size) {
   @splay(node)
   @nodes[node].right = none
   @spans = proof_only(refreshed(@nodes, @spans, node))
-  while @nodes[node].up is some(above) {
-    decreases @trees.ranks[@spans[node].first]
+  for pass in 0..@nodes.size {
     invariant @trees == old @trees and is_top(@nodes, node)
+    invariant pass + @trees.lower_ranks(@spans[node].first) < @nodes.size
 
+    above = @nodes[node].up else break
+    spec first = @spans[node].first
     prove @trees.parents[@spans[node].first] == above
     @splay(above)
     proof span_is_a_path(self, above)
@@ -118,6 +125,7 @@ fn Forest.expose(edit self, node: Size) {
     @nodes[above].right = node
     @spans = proof_only(refreshed(@nodes, @spans, above))
     @rotate(node, above)
+    proof fewer_are_lower(@trees, first, @spans[node].first)
   }
 }
 
@@ -126,13 +134,12 @@ fn Forest.splay(edit self, node: Size) {
   proved require node < @nodes.size
   claim @trees == old @trees and is_top(@nodes, node) and @kept_tops(old self, node)
 
-  // The node's subtree grows at each pass, and no subtree outgrows the largest that there was.
-  spec most = largest_count(@spans)
-  while @splay_parent(node) is some(parent) {
-    decreases most - @spans[node].count
+  for pass in 0..@nodes.size {
     invariant @trees == old @trees and @kept_tops(old self, node)
-    invariant every span in @spans { span.count <= most }
+    invariant pass + larger_spans(@spans, node) < @nodes.size
 
+    parent = @splay_parent(node) else break
+    spec before = @spans
     if @splay_parent(parent) is not some(grandparent) {
       @rotate(node, parent)
     } else if (@nodes[parent].left == node) == (@nodes[grandparent].left == parent) {
@@ -142,6 +149,8 @@ fn Forest.splay(edit self, node: Size) {
       @rotate(node, parent)
       @rotate(node, grandparent)
     }
+
+    proof fewer_are_larger(before, @spans, node, parent)
   }
 }
 

@@ -54,16 +54,14 @@ spec fn Tracker.waiting_count(self) -> Int { @nodes.count(node => node.status ==
 
 spec fn Tracker.group_count(self) -> Int { @groups.count(group => not group.members.is_empty()) }
 
-proof fn no_more_are_waiting(before: Tracker, after: Tracker, node: Size) {
+proof fn fewer_are_waiting(before: Tracker, after: Tracker, node: Size) {
   require before.size() == after.size() and node < before.size()
   require every n in 0..before.size() {
     after.status(n) != :waiting or before.status(n) == :waiting
   }
 
-  claim after.waiting_count() <= before.waiting_count()
-  claim if before.status(node) == :waiting and after.status(node) != :waiting {
-    after.waiting_count() < before.waiting_count()
-  }
+  require before.status(node) == :waiting and after.status(node) != :waiting
+  claim after.waiting_count() < before.waiting_count()
 }
 
 // Following the waits from a member leads to its group's head.

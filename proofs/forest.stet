@@ -30,13 +30,6 @@ spec fn span_of(links: Links, spans: [Span], n: Size) -> Span {
   Span { first: left.first, last: right.last, count: left.count + 1 + right.count }
 }
 
-spec fn largest_count(spans: [Span]) -> Int {
-  claim every span in spans { span.count <= result }
-
-  last = spans.last() else return 0
-  max(largest_count(spans[..spans.size - 1]), last.count)
-}
-
 spec fn refreshed(nodes: [Links], spans: [Span], n: Size) -> [Span] {
   require n < nodes.size and n < spans.size
 
@@ -123,4 +116,47 @@ proof fn spans_are_paths(forest: Forest) {
   claim every n in 0..forest.nodes.size { forest.is_on_its_path(n) } by {
     span_is_a_path(forest, n)
   }
+}
+
+// Each pass of a loop lowers one of the next three counts, which is why it never reaches its limit.
+
+spec fn smaller_spans(spans: [Span], n: Size) -> Int {
+  require n < spans.size
+  claim 0 <= result < spans.size
+
+  spans.count(span => span.count < spans[n].count)
+}
+
+spec fn larger_spans(spans: [Span], n: Size) -> Int {
+  require n < spans.size
+  claim 0 <= result < spans.size
+
+  spans.count(span => span.count > spans[n].count)
+}
+
+spec fn Trees.lower_ranks(self, n: Size) -> Int {
+  require n < @ranks.size
+  claim 0 <= result < @ranks.size
+
+  @ranks.count(rank => rank < @ranks[n])
+}
+
+proof fn fewer_are_smaller(spans: [Span], from: Size, to: Size) {
+  require from < spans.size and to < spans.size and spans[to].count < spans[from].count
+  claim smaller_spans(spans, to) < smaller_spans(spans, from)
+}
+
+proof fn fewer_are_lower(trees: Trees, from: Size, to: Size) {
+  require from < trees.ranks.size and to < trees.ranks.size and trees.ranks[to] < trees.ranks[from]
+  claim trees.lower_ranks(to) < trees.lower_ranks(from)
+}
+
+proof fn fewer_are_larger(before: [Span], after: [Span], node: Size, parent: Size) {
+  require before.size == after.size and node < before.size and parent < before.size
+  require every n in 0..before.size {
+    after[n].count <= after[node].count or before[n].count > before[node].count
+  }
+
+  require before[parent].count > before[node].count and after[parent].count <= after[node].count
+  claim larger_spans(after, node) < larger_spans(before, node)
 }

@@ -2,7 +2,8 @@
 # Adds the package to a new program that has types of its own, and releases and runs that program.
 #
 # A `must not panic` line in the package, or a `proved require` on a `pub` function, would make that
-# release prove the package again for those types, and it would fail for floats and lists.
+# release prove the package again for those types, and it would fail for floats and lists. The
+# program says `must terminate`, so its release also refuses a loop that isn't seen to end.
 set -eu
 
 package=$PWD
@@ -11,9 +12,12 @@ trap 'rm -rf "$scratch"' EXIT
 
 stet new "$scratch/importer" tool empty
 cd "$scratch/importer"
-stet add "$package" scope/forwardrefs
+stet add "$package" scope/forwardrefs > "$scratch/added" 2>&1 || { cat "$scratch/added"; exit 1; }
+if grep 'may not terminate' "$scratch/added"; then exit 1; fi
 
 cat > src/main.stet <<'END'
+must terminate
+
 import scope/forwardrefs { Mention, Table }
 
 data Id { kind: Text, number: Int }
