@@ -191,6 +191,7 @@ internal fn Tracker.define(edit self, node: Size, take mentions: List<Size>) -> 
 
   // Each pass completes at least one node.
   for pass in 0..@nodes.size {
+    // The list has every group that isn't waiting on anything, so none is left behind.
     invariant @are_the_roots(roots) and @has_woken_all_but([])
     invariant @has_released(released, start)
     invariant pass + @waiting_count() <= @size()
@@ -263,8 +264,6 @@ fn Tracker.last_pending(edit self, group: Size) -> Size? {
 
   while @groups[group].pending.last() is some(mention) {
     decreases @groups[group].pending.size
-    invariant @has_same_waits(old self) and @nodes == old @nodes
-    invariant @group_count() == (old self).group_count()
 
     if @nodes[mention].status != :complete and @nodes[mention].group != group { return mention }
     _ = @groups[group].pending.pop()

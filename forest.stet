@@ -189,7 +189,7 @@ fn Forest.rotate(edit self, node: Size, parent: Size) {
   @nodes[node].up = up
   @spans = proof_only(refreshed(@nodes, refreshed(@nodes, @spans, parent), node))
 
-  // The rest is proof. It restores `agrees_with_trees` one condition at a time.
+  // The rest is proof. It restores the harder conditions of `agrees_with_trees` one at a time.
   prove @spans[node] == (old @spans)[parent]
   prove every n in 0..@nodes.size {
     n == node or n == parent or is_top(@nodes, n) == is_top(old @nodes, n)
@@ -201,15 +201,7 @@ fn Forest.rotate(edit self, node: Size, parent: Size) {
   prove agrees_with_trees(@nodes, @spans, @trees, node)
   prove every n in 0..@nodes.size { @nodes[n].left is not some(left) or @nodes[left].up == n }
   prove every n in 0..@nodes.size { @nodes[n].right is not some(right) or @nodes[right].up == n }
-  prove every n in 0..@nodes.size { @spans[n] == span_of(@nodes[n], @spans, n) }
   prove every n in 0..@nodes.size { @nodes[n].left is none or @nodes[n].left != @nodes[n].right }
-  prove every n in 0..@nodes.size {
-    @nodes[n].left is not some(left) or @trees.parents[n] == @spans[left].last
-  }
-
-  prove every n in 0..@nodes.size {
-    @nodes[n].right is not some(right) or @trees.parents[@spans[right].first] == n
-  }
 
   prove every n in 0..@nodes.size {
     not is_top(@nodes, n) or @nodes[n].up == @trees.parents[@spans[n].first]

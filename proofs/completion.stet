@@ -135,7 +135,6 @@ proof fn released_nodes_stay_inside(
   claim is_released(groups[..count], before, to)
 
   marks = range_list(0, tracker.size()).map(n => is_released(groups[..count], before, n))
-  prove paths.is_closed(tracker.graph, marks)
   paths.paths_stay_inside(tracker.graph, marks, from, to)
 }
 
@@ -153,8 +152,9 @@ proof fn cycles_are_released_whole(tracker: Tracker, groups: [List<Size>], befor
     }
   } by {
     released_nodes_stay_inside(tracker, groups, before, j + 1, a, b)
-    prove is_released(groups[..j], before, b)
-    prove not is_released(groups[..j], before, a)
+
+    // So b was released before a, and can't lead back to it.
+    prove is_released(groups[..j], before, b) and not is_released(groups[..j], before, a)
     if leads_to(tracker.graph, b, a) {
       released_nodes_stay_inside(tracker, groups, before, j, b, a)
     }

@@ -33,7 +33,6 @@ proof fn cycles_of_keys<K: Key + Ordered + Copy + Owned, V: Owned, L: Ordered + 
     if table.slots.position(a) is some(from) and table.slots.position(b) is some(to) {
       prove groups[j].has(from) and not groups[j].has(to)
       prove completion.is_released(groups[..j], tracker_before, to)
-      prove every i in 0..j { not groups[i].has(to) or announced[i].has(b) }
     }
   }
 }
