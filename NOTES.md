@@ -1,7 +1,7 @@
 # Notes
 
 ## Open questions about the spec
-- **Does "don't depend on the order of definitions" cover the order of the answer too?** We assume so. The map, the missing keys and each missing key's places are sorted, so keys and locations need an order.
+- **Does "don't depend on the order of definitions" cover the order of the answer too?** We assume so. The map, the missing keys and each missing key's places are sorted, so keys and locations need an order. Places that the sort can't tell apart, such as two tuples that each hold a NaN, stay in the order that they were recorded.
 - **What does a refused second definition leave behind?** Nothing. The first definition stands, the second one's mentions aren't recorded, and the table can still finish. So the order of definitions only stops mattering when each key has one.
 
 ## Rules that must always hold
@@ -11,6 +11,8 @@
 4. Entries that refer to each other are announced together, and after everything else that they lead to.
 5. Finishing gives every definition if nothing is missing. Otherwise it gives exactly the missing keys, each with every place that asked for it.
 6. The final map and the missing keys don't depend on the order of definitions.
+7. Every call ends without a panic, and n keys and uses take O(n log n) time in any order.
+8. An importer can release a program with any types that the table accepts, without proving the package again.
 
 ## Other rules
 - A second definition is refused even if it has the same value and location as the first.

@@ -18,3 +18,17 @@ test "keys can be records, locations can be tuples, and values needn't be copyab
   expect table.define(wheel, Mesh { scale: 0.5 }, ("parts", 3)) == [[wheel], [body]]
   expect table.finish().map((_, mesh) => mesh.scale) == [2.0, 0.5]
 }
+
+test "float locations are sorted whatever order they come in, with a NaN last" {
+  nan = 0.0 / 0.0
+  var table = Table<Int, Int, F64>.new()
+  for at in each([2.0, nan, 1.0], [1.0, nan, 2.0], [nan, 2.0, 1.0]) { table.use(0, at) }
+  expect "{table.missing()[0].places}" == "[1, 2, NaN]"
+}
+
+test "locations that each hold a NaN tie, and stay in the order that they were recorded" {
+  nan = 0.0 / 0.0
+  var table = Table<Int, Int, (Int, F64)>.new()
+  for line in [2, 1, 3] { table.use(0, (line, nan)) }
+  expect table.missing()[0].places.map(place => place.0) == [2, 1, 3]
+}
