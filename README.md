@@ -47,7 +47,7 @@ The table doesn't look inside a value, so pass every key that it refers to as a 
 
 The map, the missing keys and their places are all sorted, so keys and locations need `<`. Text, numbers and tuples such as `(file, line)` have it, and so does a record that says `is Ordered`. A value can be of any type that owns its data, even one that can't be copied.
 
-Recording n keys and uses takes O(n log n) time in all, whatever their order, and nothing is recursive. A million keys took under a second as a chain or a ring, and about four seconds with three random mentions each, in under 450 MB. `missing()` looks at every key, so don't call it after each definition.
+Recording n keys and uses takes O(n log n) time in all, whatever their order, and nothing is recursive. A million keys took under a second as a chain or a ring, and about four seconds with three random mentions each, in about 450 MB. `missing()` looks at every key, so don't call it after each definition.
 
 ## What's proved
 - A second definition of a key is refused, reports both locations and changes nothing. A first one is always accepted, and no later call changes it.
@@ -59,7 +59,12 @@ Recording n keys and uses takes O(n log n) time in all, whatever their order, an
 - If no key is defined twice, any order of the same uses and definitions finishes with the same map or the same missing keys, in the same order (proved.stet).
 - Every call of the table's functions ends, and none panics, as long as memory lasts.
 
-These are proved for tables with Text keys, Int values and Int locations, and test/proved_types.sh checks that no function is left out. The code is the same for other types.
+The proofs stop here:
+- They're for tables with Text keys, Int values and Int locations, and test/proved_types.sh checks that no function is left out. The code is the same for other types, but is only tested with them.
+- An entry "leads to" what you pass as its mentions. Nothing checks those against its value.
+- They assume the claims of Stet's standard library, such as its Map's and its sorts'.
+
+`stet add` counts some guards and calls of `panic`. Those are checks on the package's own indexes and state, which stay in at run time. For the types above, it's proved that none of them fails.
 
 ## What's only tested
 - The O(n log n) time. test/large.stet defines eight awkward shapes, and a table with half its keys missing, in four orders: a million keys in ascending order, and 250,000 in each of the others. It fails if a key costs 40 times what it does in a table of 500, which catches quadratic time but not an extra factor of log n.
