@@ -13,3 +13,52 @@ test "a long key isn't stored again for each of its definition's mentions" {
 
   expect count == 20_000
 }
+
+type Length = short | long
+type Count = few | many
+
+// With so few names, steps often repeat a definition or close a cycle.
+type Letter = Int where 0 <= it <= 3
+data Word { letter: Letter, length: Length }
+
+// `key` is defined, and it mentions `other`, which is also used from outside.
+data Step { key: Word, value: Word, at: Word, other: Word, other_at: Word, count: Count }
+type Steps = List<Step> where it.size <= 4
+
+fn Word.text(self) -> Text {
+  "{@letter}".repeat(if @length == :long { 10_000 } else { 1 })
+}
+
+fn Step.mention_count(self) -> Size {
+  if @count == :many { 500 } else { 1 }
+}
+
+// The bytes that a step passes to the table, with 100 more for each mention and use.
+fn Step.bytes(self) -> Int {
+  definition = @key.text().size + @value.text().size + @at.text().size
+  definition + (@mention_count() + 1) * (@other.text().size + @other_at.text().size + 100)
+}
+
+// Takes the steps, and asks for every kind of answer. It returns how many things those listed.
+fn run(steps: [Step]) -> Int {
+  var table = Table<Text, Text, Text>.new(), listed = 0
+  for step in steps {
+    mention = Mention { key: step.other.text(), at: step.other_at.text() }
+    mentions = List.filled(step.mention_count(), mention)
+    table.use(mention.key, mention.at)
+    groups = table.define(step.key.text(), step.value.text(), step.at.text(), mentions) catch _ {
+      continue
+    }
+
+    listed += groups.size + table.uses(mention.key).size + table.missing().size
+  }
+
+  values = table.finish() catch unresolved { return listed + unresolved.missing.size }
+  listed + values.size
+}
+
+test "memory is in proportion to the bytes that are passed, whichever are long" (steps: Steps) {
+  // The caller, the table and an answer may each hold a copy, in lists that have room to grow.
+  memory = (1 << 20) + 6 * steps.sum(step => step.bytes())
+  expect tasks.isolated(limits: tasks.Limits { memory }, () => run(steps)) >= min(steps.size, 1)
+}
