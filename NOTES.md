@@ -11,7 +11,7 @@
 4. Entries that refer to each other are announced together, and after everything else that they lead to.
 5. Finishing gives every definition if nothing is missing. Otherwise it gives exactly the missing keys, each with every place that asked for it.
 6. The final map and the missing keys don't depend on the order of definitions.
-7. Every call ends without a panic, and n keys and uses take O(n log n) time in any order.
+7. Every call ends without a panic, and n keys and uses take O(n log n) time in any order. Memory is in proportion to the bytes that are passed in.
 8. An importer can release a program with any types that the table accepts, without proving the package again.
 
 ## Other rules

@@ -39,7 +39,7 @@ demo/main.stet is a longer example, which imports a glossary.
 | `define(key, value, at, mentions)` | Defines a key, and records each mention as a use. It returns the keys that have just become complete, in sorted groups, with each group after the ones that it leads to. If the key is already defined, it fails with `Duplicate { key, first, second }`. |
 | `status(key)` | Returns `:undefined`, `:waiting` or `:complete`. |
 | `get(key)`, `defined_at(key)` | Return a defined key's value and location, even if it's still waiting. |
-| `uses(key)` | Says who has asked for a key: each place, and the key whose definition it's in, if any. Use it to patch those places when the key is announced. |
+| `uses(key)` | Says who has asked for a key: each place, and the key whose definition it's in, if any. That key is a `Frozen`, so read it as `use.by?.value`. Use this to patch those places when the key is announced. |
 | `missing()` | Returns the keys that have been asked for but aren't defined yet, with their places. |
 | `finish()` | Takes the table, and returns a Map of every value. If any key is missing, it fails with `Unresolved { missing }`. |
 
@@ -47,7 +47,7 @@ The table doesn't look inside a value, so pass every key that it refers to as a 
 
 The map, the missing keys and their places are all sorted, so keys and locations need `<`. Text, numbers and tuples such as `(file, line)` have it, and so does a record that says `is Ordered`. A value can be of any type that owns its data, even one that can't be copied.
 
-Recording n keys and uses takes O(n log n) time in all, whatever their order, and nothing is recursive. A million keys took under a second as a chain or a ring, and about four seconds with three random mentions each, in about 450 MB. `missing()` looks at every key, so don't call it after each definition.
+Recording n keys and uses takes O(n log n) time in all, whatever their order, and nothing is recursive. Memory is in proportion to the bytes that you pass in. A million integer keys took under a second as a chain or a ring, and about four seconds with three random mentions each, in about 420 MB. With URLs for keys and `(file, line)` for locations, the last took under six seconds and 800 MB. `missing()` looks at every key, so don't call it after each definition.
 
 ## What's proved
 - A second definition of a key is refused, reports both locations and changes nothing. A first one is always accepted, and no later call changes it.
@@ -68,6 +68,7 @@ The proofs stop here:
 
 ## What's only tested
 - The O(n log n) time. test/large.stet defines eight awkward shapes, and a table with half its keys missing, in four orders: a million keys in ascending order, and 250,000 in each of the others. It fails if a key costs 40 times what it does in a table of 500, which catches quadratic time but not an extra factor of log n.
+- That memory is in proportion to what's passed in. tests/memory.tests mixes long and short keys, values and locations, under a memory limit.
 - That a program with other types can be released, and gets the right answers. test/importer.sh tries list and record keys, float and uncopyable values, and float and tuple locations, in a program that says `must terminate`.
 - The wording of the two failures' messages.
 

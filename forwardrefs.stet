@@ -18,7 +18,8 @@ pub type Status = completion.Status
 pub data Mention<K, L> { key: K, at: L }
 
 // A place that asked for a key. If it's in a definition, `by` is the key that was being defined.
-pub data Use<K, L> { at: L, by: K? = none }
+// A definition's uses share one copy of that key, since it may be long and they may be many.
+pub data Use<K: Owned, L> { at: L, by: Frozen<K>? = none }
 
 // An attempt, at `second`, to define a key that was already defined at `first`.
 pub data Duplicate<K, L> { key: K, first: L, second: L }
@@ -45,7 +46,7 @@ Unresolved<K: Shown, L: Shown> is Shown {
 }
 
 type Definition<V, L> { value: V, at: L }
-type Slot<K, V, L> { definition: Definition<V, L>? = none, uses: List<Use<K, L>> = [] }
+type Slot<K: Owned, V, L> { definition: Definition<V, L>? = none, uses: List<Use<K, L>> = [] }
 
 // Maps keys of type K to values of type V. L is whatever stands for a location, such as a line
 // number or a (file, line) pair.
@@ -204,6 +205,7 @@ fn Table.record_all(edit self, mentions: [Mention<K, L>], by: K) -> List<Size> {
 
   claim @has_nodes(mentions, result)
 
+  shared_key = Frozen.of(by)
   var nodes = List<Size>()
   for done, mention in mentions {
     invariant @has_same_graph(old self) and every key: K { @has_same_definition(old self, key) }
@@ -213,7 +215,7 @@ fn Table.record_all(edit self, mentions: [Mention<K, L>], by: K) -> List<Size> {
 
     invariant @has_nodes(mentions[..done], nodes)
 
-    nodes.push(@record(mention.key, Use { at: mention.at, by }))
+    nodes.push(@record(mention.key, Use { at: mention.at, by: shared_key }))
   }
 
   nodes
@@ -390,12 +392,14 @@ pub spec fn Table.has_same_definition(self, other: Table<K, V, L>, key: K) -> Bo
 }
 
 // The uses of `key` in the definition of `by`.
-pub spec fn uses_among<K: Equal + Copy, L: Copy>(
+pub spec fn uses_among<K: Equal + Copy + Owned, L: Copy>(
   mentions: [Mention<K, L>],
   key: K,
   by: K,
 ) -> [Use<K, L>] {
-  mentions.filter(mention => mention.key == key).map(mention => Use { at: mention.at, by })
+  mentions
+    .filter(mention => mention.key == key)
+    .map(mention => Use { at: mention.at, by: Frozen.of(by) })
 }
 
 // Whether the definition of `key` mentions `other`.

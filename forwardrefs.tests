@@ -18,8 +18,9 @@ test "a key's uses say where they were, and in which definition" {
   _ = table.define("page", "Home", 2, [mention("logo", 3), mention("logo", 3)])
   _ = table.define("logo", "A heron", 4)
   table.use("logo", 5)
-  expect table.uses("logo")
-    == [Use { at: 9 }, Use { at: 3, by: "page" }, Use { at: 3, by: "page" }, Use { at: 5 }]
+  by = Frozen.of(Text("page"))
+  expect table.uses("logo") == [Use { at: 9 }, Use { at: 3, by }, Use { at: 3, by }, Use { at: 5 }]
+  expect table.uses("logo")[1].by is some(key) and table.get(key) == "Home" and key.value == "page"
 
   expect table.uses("page").is_empty() and table.uses("unheard of").is_empty()
 }

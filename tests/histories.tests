@@ -39,7 +39,7 @@ fn History.uses(self, key: Int) -> List<Use<Int, Int>> {
     match step {
       :use(used, at) => if used == key { uses.push(Use { at }) }
       :define(definition) => for (used, at) in definition.mentions {
-        if used == key { uses.push(Use { at, by: definition.key }) }
+        if used == key { uses.push(Use { at, by: Frozen.of(Int(definition.key)) }) }
       }
     }
   }
