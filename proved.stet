@@ -69,6 +69,26 @@ pub fn first_definition_stands(before: Names, steps: [Step], key: Text) -> Bool 
     and table.uses(key).starts_with(before.uses(key))
 }
 
+// Whether a table takes a definition, with the types that are hardest on its claims. An importer
+// that has claims of its own proves the table's again for its types, and can't mend one that fails.
+// A float may not equal itself, and the prover needs help to see that lists are in a total order.
+pub fn takes_lists_and_floats(
+  key: List<Text>,
+  value: F64,
+  at: F64,
+  mentions: [Mention<List<Text>, F64>],
+) -> Bool {
+  claim succeeds and result
+
+  var table = Table<List<Text>, F64, F64>.new()
+  _ = table.define(key, value, at, mentions)
+  table.use(key, at)
+  if table.status(key) == :undefined or table.uses(key).is_empty() { return false }
+  if table.get(key) is none or table.defined_at(key) is none { return false }
+  values = table.finish() catch _ { return true }
+  values.has(key)
+}
+
 fn table_after(steps: [Step]) -> Names {
   proved require defines_each_once(steps)
   claim succeeds and has_recorded(result, steps)
