@@ -112,7 +112,7 @@ pub fn Table.define(
 
   claim if fails { identical(self, old self) }
   claim if succeeds {
-    identical(@get(key), some(old value)) and @defined_at(key) == old at
+    identical(@get(key), some(old value)) and identical(@defined_at(key), some(old at))
   }
 
   claim every other: K { other == key or @has_same_definition(old self, other) }
@@ -243,6 +243,7 @@ fn Table.sorted_keys(self, nodes: [Size]) -> List<K> {
   claim if completion.has_no_repeats(nodes) { is_ascending(result) }
 
   var keys: List<K> = nodes.map(node => copy @slots.key_at(node))
+  proof keys_are_ordered<K>()
   keys.sort()
   keys
 }
@@ -304,7 +305,7 @@ pub fn Table.missing(self) -> List<Missing<K, L>> {
   }
 
   claim every missing in result {
-    missing.places == @uses(missing.key).map(use => use.at).sorted()
+    identical(missing.places, @uses(missing.key).map(use => use.at).sorted())
   }
 
   claim every j in 0..result.size {
@@ -314,6 +315,10 @@ pub fn Table.missing(self) -> List<Missing<K, L>> {
   var missing = List<Missing<K, L>>()
   for key, slot in @slots {
     invariant every found in missing { @is_missing(found.key) and not _rest.has(found.key) }
+    invariant every found in missing {
+      identical(found.places, @uses(found.key).map(use => use.at).sorted())
+    }
+
     invariant missing.all_distinct(found => found.key)
     invariant every other: K {
       if @is_missing(other) and not _rest.has(other) {
@@ -326,6 +331,7 @@ pub fn Table.missing(self) -> List<Missing<K, L>> {
     }
   }
 
+  proof keys_are_ordered<K>()
   missing.sort_with((a, b) => a.key < b.key)
   missing
 }
@@ -335,7 +341,7 @@ pub fn Table.finish(take self) -> Map<K, V> fails Unresolved<K, L> {
   claim never panics
   claim terminates
   claim fails == any key: K { (old self).is_missing(key) }
-  claim if fails Unresolved(error) { error.missing == (old self).missing() }
+  claim if fails Unresolved(error) { identical(error.missing, (old self).missing()) }
   claim if succeeds {
     every key: K { identical(result.get(key), (old self).get(key)) }
   }
@@ -360,6 +366,7 @@ pub fn Table.finish(take self) -> Map<K, V> fails Unresolved<K, L> {
   }
 
   var slots = @slots.into_list(), values = Map<K, V>()
+  proof keys_are_ordered<K>()
   slots.sort_with((a, b) => a.0 < b.0)
   spec sorted = slots
   prove every entry in sorted { entry.1.definition is not none }
