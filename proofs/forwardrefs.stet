@@ -37,20 +37,16 @@ proof fn cycles_of_keys<K: Key + Ordered + Copy + Owned, V: Owned, L: Ordered + 
   }
 }
 
-// Any two keys are equal or in order, and the order has no loops, which is what a sort needs. For
-// list keys the prover only sees that when it's asked about particular ones.
+// Keys are in a total order, as a sort needs. For list keys, the prover only sees that when it's
+// asked this by itself.
 proof fn keys_are_ordered<K: Key + Ordered>() {
   claim every a: K {
-    every b: K {
-      every c: K { are_in_order(a, b, c) }
-    }
-  } by {
-    three_keys_are_ordered(a, b, c)
+    every b: K { not (a < b and b < a) and (a == b) == not (a < b or b < a) }
   }
-}
 
-proof fn three_keys_are_ordered<K: Key + Ordered>(a: K, b: K, c: K) { claim are_in_order(a, b, c) }
-
-spec fn are_in_order<K: Key + Ordered>(a: K, b: K, c: K) -> Bool {
-  not (a < b and b < a) and (a == b) == not (a < b or b < a) and (not (a < c) or a < b or b < c)
+  claim every a: K {
+    every b: K {
+      every c: K { not (a < c) or a < b or b < c }
+    }
+  }
 }
