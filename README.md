@@ -41,7 +41,7 @@ demo/main.stet is a longer example, which imports a glossary.
 | `get(key)`, `defined_at(key)` | Return a defined key's value and location, even if it's still waiting. |
 | `uses(key)` | Says who has asked for a key: each place, and the key whose definition it's in, if any. That key is a `Frozen`, so read it as `use.by?.value`. Use this to patch those places when the key is announced. |
 | `missing()` | Returns the keys that have been asked for but aren't defined yet, with their places. |
-| `finish()` | Takes the table, and returns a Map of every value. If any key is missing, it fails with `Unresolved { missing }`. |
+| `finish()` | Takes the table, and returns a Map of every value. If any key is missing, it fails with `Unresolved { missing }`, and the values go with the table. To carry on instead, call `missing()` first. |
 
 The table doesn't look inside a value, so pass every key that it refers to as a mention.
 
@@ -60,16 +60,18 @@ Recording n keys and uses takes O(n log n) time in all, whatever their order, an
 - Every call of the table's functions ends, and none panics, as long as memory lasts.
 
 The proofs stop here:
-- They're for tables with Text keys, Int values and Int locations, and test/proved_types.sh checks that no function is left out. The code is the same for other types, but is only tested with them.
+- They're for tables with Text keys, Int values and Int locations. What's said of a single call is also proved for `List<Text>` keys with float values and locations. test/proved_types.sh checks that no function is left out. The code is the same for other types, but is only tested with them.
 - An entry "leads to" what you pass as its mentions. Nothing checks those against its value.
 - They assume the claims of Stet's standard library, such as its Map's and its sorts'.
 
 `stet add` counts some guards and calls of `panic`. Those are checks on the package's own indexes and state, which stay in at run time. For the types above, it's proved that none of them fails.
 
+Even so, a program that says `must not panic` can't call the table, since that line counts those checks. Write `must only panic explicitly`, or put `claim never panics` on your own functions. If your claims rely on the table's, your first release proves the table's again for your types, which takes about a minute.
+
 ## What's only tested
 - The O(n log n) time. test/large.stet defines eight awkward shapes, and a table with half its keys missing, in four orders: a million keys in ascending order, and 250,000 in each of the others. It fails if a key costs 40 times what it does in a table of 500, which catches quadratic time but not an extra factor of log n.
 - That memory is in proportion to what's passed in. tests/memory.tests mixes long and short keys, values and locations, under a memory limit.
-- That a program with other types can be released, and gets the right answers. test/importer.sh tries list and record keys, float and uncopyable values, and float and tuple locations, in a program that says `must terminate`.
+- That a program with other types can be released, and gets the right answers. test/importer.sh tries list and record keys, float and uncopyable values, and float and tuple locations, in a program that says `must terminate`. slow/importer_claims.sh tries one that has claims of its own.
 - The wording of the two failures' messages.
 
 The tests also compare the table with plain models, on every graph of four keys and on generated histories.
