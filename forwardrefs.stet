@@ -9,6 +9,7 @@ pub module
 part proofs/forwardrefs
 
 import ./completion { Tracker }
+import ./links { Link, Links }
 import ./paths
 
 // A key is `:undefined`, or `:waiting` for something that it leads to, or `:complete`.
@@ -54,6 +55,7 @@ pub type Table<K: Key + Ordered + Copy + Owned, V: Owned, L: Ordered + Copy + Ow
   // A key gets its slot when it's first used or defined. The slot's position is its tracker node.
   slots: Map<K, Slot<K, V, L>>,
   tracker: Tracker,
+  links: Links,
 }
   claim every _, slot in @slots { slot.definition is not none or not slot.uses.is_empty() }
   claim @tracker.size() == @slots.size and @tracker.is_settled()
@@ -66,7 +68,7 @@ pub fn Table.new() -> Table<K, V, L> {
   claim terminates
   claim every key: K { result.get(key) is none and result.uses(key).is_empty() }
 
-  Table { slots: Map(), tracker: Tracker.new() }
+  Table { slots: Map(), tracker: Tracker.new(), links: Links.new() }
 }
 
 // Records a use of a key from outside any definition. The key needn't be defined yet. It returns
@@ -182,6 +184,14 @@ pub fn Table.define(
   node = @slots.position_or_insert(key, Slot {})
   @tracker.grow_to(@slots.size)
   @slots.value_at(node).definition = Definition { value, at }
+  @links.grow_to(@slots.size)
+
+  // A key that's complete stays so, and no question follows a mention of it.
+  @links.add(node, mentioned, to => {
+    if @tracker.status(to) == :complete { return none }
+    Link { to, use_count: @slots.value_at(to).uses.size }
+  })
+
   spec tracker_before = @tracker
   groups = @tracker.define(node, mentioned)
   announced = groups.map(group => @sorted_keys(group))
@@ -207,6 +217,7 @@ fn Table.record_all(edit self, mentions: [Mention<K, L>], by: K) -> List<Size> {
 
   shared_key = Frozen.of(by)
   var nodes = List<Size>()
+  nodes.reserve(mentions.size)
   for done, mention in mentions {
     invariant @has_same_graph(old self) and every key: K { @has_same_definition(old self, key) }
     invariant every key: K {
@@ -232,7 +243,9 @@ fn Table.record(edit self, key: K, take use: Use<K, L>) -> Size {
   claim @has_same_graph(old self) and result < @slots.size and @slots.key_at(result) == key
 
   node = @slots.position_or_insert(key, Slot {})
-  @tracker.grow_to(@slots.size)
+
+  // Most uses are of a key that has a node, and the call alone would slow them by a tenth.
+  if @tracker.size() < @slots.size { @tracker.grow_to(@slots.size) }
   @slots.value_at(node).uses.push(use)
   node
 }
