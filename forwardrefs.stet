@@ -11,6 +11,7 @@ part proofs/forwardrefs
 import ./completion { Tracker }
 import ./links { Link, Links }
 import ./paths
+import ./tracing
 
 // A key is `:undefined`, or `:waiting` for something that it leads to, or `:complete`.
 pub type Status = completion.Status
@@ -183,8 +184,8 @@ pub fn Table.define(
   mentioned = @record_all(mentions, key)
   node = @slots.position_or_insert(key, Slot {})
   @tracker.grow_to(@slots.size)
-  @slots.value_at(node).definition = Definition { value, at }
   @links.grow_to(@slots.size)
+  @slots.value_at(node).definition = Definition { value, at }
 
   // A key that's complete stays so, and no question follows a mention of it.
   @links.add(node, mentioned, to => {
@@ -245,7 +246,11 @@ fn Table.record(edit self, key: K, take use: Use<K, L>) -> Size {
   node = @slots.position_or_insert(key, Slot {})
 
   // Most uses are of a key that has a node, and the call alone would slow them by a tenth.
-  if @tracker.size() < @slots.size { @tracker.grow_to(@slots.size) }
+  if @tracker.size() < @slots.size {
+    @tracker.grow_to(@slots.size)
+    @links.grow_to(@slots.size)
+  }
+
   @slots.value_at(node).uses.push(use)
   node
 }
@@ -347,6 +352,18 @@ pub fn Table.missing(self) -> List<Missing<K, L>> {
   proof keys_are_ordered<K>()
   missing.sort_with((a, b) => a.key < b.key)
   missing
+}
+
+// Returns the undefined keys that an entry leads to, sorted. It's empty unless the key is waiting.
+pub fn Table.waits_for(self, key: K) -> List<K> {
+  node = @node_with(key, :waiting) else return []
+  @sorted_keys(tracing.awaited_by(node, @links, @tracker))
+}
+
+// Returns a key's node, if it has one and has this status.
+fn Table.node_with(self, key: K, status: Status) -> Size? {
+  node = try @slots.position(key)
+  if @tracker.status(node) == status { node } else { none }
 }
 
 // Returns every key's value, sorted by key, or fails if any key is missing.

@@ -59,6 +59,22 @@ fn History.complete_keys(self) -> List<Int> {
   keys
 }
 
+// The keys that an entry leads to, by one mention or more.
+fn History.reached(self, key: Int) -> List<Int> {
+  var keys = List<Int>()
+  for _ in all_names() {
+    keys = all_names().filter(other => {
+      @uses(other).any(use => use.by is some(by) and (by.value == key or keys.has(by.value)))
+    })
+  }
+
+  keys
+}
+
+fn History.waits_for(self, key: Int) -> List<Int> {
+  @reached(key).filter(other => @definition(other) is none)
+}
+
 fn all_names() -> List<Int> { [0, 1, 2, 3, 4, 5] }
 
 test "every answer follows from the steps that were accepted" (steps: List<Step>) {
@@ -79,6 +95,7 @@ test "every answer follows from the steps that were accepted" (steps: List<Step>
       uses = history.uses(key)
       expect table.uses(key) == uses
       expect (table.status(key) == :complete) == announced.has(key)
+      expect table.waits_for(key) == history.waits_for(key)
       if history.definition(key) is some(definition) {
         values.push((key, definition.value))
       } else if not uses.is_empty() {

@@ -1,0 +1,74 @@
+// Examples of why entries wait. A place is a number, and "b@3" is a mention of b at place 3.
+import forwardrefs { Mention, Table }
+
+type Names = Table<Text, Text, Int>
+
+fn mentions(text: Str) -> List<Mention<Text, Int>> {
+  text.words().map(word => {
+    (key, at) = word.cut('@')
+    Mention { key: Text(key), at: at?.to_int() else panic("a mention has no place") }
+  })
+}
+
+fn define(edit table: Names, key: Str, at: Int, mentioned: Str = "") -> ignorable List<List<Text>> {
+  table.define(key, "the {key}", at, mentions(mentioned))
+}
+
+fn expect_no_answers(table: Names, key: Str) { expect table.waits_for(key).is_empty() }
+
+fn farm<V: Owned>(value_of: fn(Str) -> V) -> Table<Text, V, Int> {
+  var table = Table<Text, V, Int>.new()
+  _ = table.define("straw", value_of("straw"), 1)
+  _ = table.define("nest", value_of("nest"), 2, mentions("straw@2"))
+  _ = table.define("barn", value_of("barn"), 3, mentions("cow@3"))
+  _ = table.define("cow", value_of("cow"), 4, mentions("hay@4 straw@4"))
+  table.use("fox", 5)
+  table
+}
+
+test "a missing key holds back all that leads to it, and nothing else" {
+  table = farm(key => "the {key}")
+  expect table.waits_for("barn") == ["hay"]
+  expect_no_answers(table, "nest")
+}
+
+test "the answers follow the table as it grows" {
+  var table = Names.new()
+  define(edit table, "a", 1, "b@1 z@2")
+  define(edit table, "b", 3, "c@3")
+  expect table.waits_for("a") == ["c", "z"]
+
+  expect define(edit table, "z", 4) == [["z"]]
+  expect table.waits_for("a") == ["c"]
+}
+
+test "ties go to the key and then the place that sort first, in any order of definitions" {
+  var table = Names.new()
+  for key in each("abc", "acb", "bac", "bca", "cab", "cba").chars {
+    match key {
+      'a' => define(edit table, "a", 1, "c@2 b@9 b@7")
+      'b' => define(edit table, "b", 3, "y@3")
+      else => define(edit table, "c", 4, "x@4")
+    }
+  }
+
+  expect table.waits_for("a") == ["x", "y"]
+}
+
+test "a cycle waits for what's outside it" {
+  var table = Names.new()
+  define(edit table, "hen", 1, "hen@1 egg@2")
+  define(edit table, "egg", 3, "hen@3 nest@4")
+  expect table.waits_for("hen") == ["nest"] and table.waits_for("egg") == ["nest"]
+
+  expect define(edit table, "nest", 5) == [["nest"], ["egg", "hen"]]
+  for key in ["egg", "hen", "nest"] { expect_no_answers(table, key) }
+}
+
+test "a refused definition leaves nothing to wait for" {
+  var table = Names.new()
+  _ = table.define("a", "first", 1, mentions("b@1"))
+  expect table.define("a", "second", 2, mentions("c@2")) fails _
+  expect table.waits_for("a") == ["b"]
+  expect_no_answers(table, "c")
+}

@@ -1,0 +1,22 @@
+// Follows the links between nodes, to say why they wait.
+//
+// No search meets a node twice, so each loop has the number of nodes as its limit.
+
+import ./completion { Tracker }
+import ./links { Links }
+import ./search { Search }
+
+// Returns the undefined nodes that a waiting node leads to.
+internal fn awaited_by(start: Size, links: Links, tracker: Tracker) -> List<Size> {
+  var search = Search.new([start])
+  for _ in 0..tracker.size() {
+    node = search.next() else break
+    search.follow(incomplete_mentions(node, links, tracker))
+  }
+
+  search.depths.keys().filter(node => tracker.status(node) == :undefined)
+}
+
+fn incomplete_mentions(node: Size, links: Links, tracker: Tracker) -> List<Size> {
+  links.from(node).map(link => link.to).filter(to => tracker.status(to) != :complete)
+}
