@@ -360,6 +360,12 @@ pub fn Table.waits_for(self, key: K) -> List<K> {
   @sorted_keys(tracing.awaited_by(node, @links, @tracker))
 }
 
+// Returns the defined entries that lead to a key, sorted. It's empty unless the key is undefined.
+pub fn Table.holds_back(self, key: K) -> List<K> {
+  node = @node_with(key, :undefined) else return []
+  @sorted_keys(tracing.distances_to([node], @links, @tracker).keys().filter(other => other != node))
+}
+
 // Returns a key's node, if it has one and has this status.
 fn Table.node_with(self, key: K, status: Status) -> Size? {
   node = try @slots.position(key)

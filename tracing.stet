@@ -3,7 +3,7 @@
 // No search meets a node twice, so each loop has the number of nodes as its limit.
 
 import ./completion { Tracker }
-import ./links { Links }
+import ./links { Links, Unpacked }
 import ./search { Search }
 
 // Returns the undefined nodes that a waiting node leads to.
@@ -15,6 +15,18 @@ internal fn awaited_by(start: Size, links: Links, tracker: Tracker) -> List<Size
   }
 
   search.depths.keys().filter(node => tracker.status(node) == :undefined)
+}
+
+// Returns some undefined nodes and all that lead to them, nearest first, each with the number of
+// steps to the nearest of those.
+internal fn distances_to(undefined: [Size], links: Links, tracker: Tracker) -> Map<Size, Size> {
+  var search = Search.new(undefined), unpacked = Unpacked.new()
+  for _ in 0..tracker.size() {
+    node = search.next() else break
+    search.follow(links.sources(node, edit unpacked))
+  }
+
+  search.depths
 }
 
 fn incomplete_mentions(node: Size, links: Links, tracker: Tracker) -> List<Size> {

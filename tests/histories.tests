@@ -75,6 +75,10 @@ fn History.waits_for(self, key: Int) -> List<Int> {
   @reached(key).filter(other => @definition(other) is none)
 }
 
+fn History.holds_back(self, key: Int) -> List<Int> {
+  all_names().filter(other => @waits_for(other).has(key))
+}
+
 fn all_names() -> List<Int> { [0, 1, 2, 3, 4, 5] }
 
 test "every answer follows from the steps that were accepted" (steps: List<Step>) {
@@ -96,6 +100,7 @@ test "every answer follows from the steps that were accepted" (steps: List<Step>
       expect table.uses(key) == uses
       expect (table.status(key) == :complete) == announced.has(key)
       expect table.waits_for(key) == history.waits_for(key)
+      expect table.holds_back(key) == history.holds_back(key)
       if history.definition(key) is some(definition) {
         values.push((key, definition.value))
       } else if not uses.is_empty() {

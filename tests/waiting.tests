@@ -14,7 +14,10 @@ fn define(edit table: Names, key: Str, at: Int, mentioned: Str = "") -> ignorabl
   table.define(key, "the {key}", at, mentions(mentioned))
 }
 
-fn expect_no_answers(table: Names, key: Str) { expect table.waits_for(key).is_empty() }
+fn expect_no_answers(table: Names, key: Str) {
+  expect table.waits_for(key).is_empty()
+  expect table.holds_back(key).is_empty()
+}
 
 fn farm<V: Owned>(value_of: fn(Str) -> V) -> Table<Text, V, Int> {
   var table = Table<Text, V, Int>.new()
@@ -29,6 +32,8 @@ fn farm<V: Owned>(value_of: fn(Str) -> V) -> Table<Text, V, Int> {
 test "a missing key holds back all that leads to it, and nothing else" {
   table = farm(key => "the {key}")
   expect table.waits_for("barn") == ["hay"]
+  expect table.holds_back("hay") == ["barn", "cow"]
+  expect table.holds_back("fox").is_empty() and table.holds_back("cow").is_empty()
   expect_no_answers(table, "nest")
 }
 
@@ -37,9 +42,11 @@ test "the answers follow the table as it grows" {
   define(edit table, "a", 1, "b@1 z@2")
   define(edit table, "b", 3, "c@3")
   expect table.waits_for("a") == ["c", "z"]
+  expect table.holds_back("c") == ["a", "b"] and table.holds_back("z") == ["a"]
 
   expect define(edit table, "z", 4) == [["z"]]
   expect table.waits_for("a") == ["c"]
+  expect table.holds_back("z").is_empty()
 }
 
 test "ties go to the key and then the place that sort first, in any order of definitions" {
@@ -60,6 +67,7 @@ test "a cycle waits for what's outside it" {
   define(edit table, "hen", 1, "hen@1 egg@2")
   define(edit table, "egg", 3, "hen@3 nest@4")
   expect table.waits_for("hen") == ["nest"] and table.waits_for("egg") == ["nest"]
+  expect table.holds_back("nest") == ["egg", "hen"]
 
   expect define(edit table, "nest", 5) == [["nest"], ["egg", "hen"]]
   for key in ["egg", "hen", "nest"] { expect_no_answers(table, key) }
