@@ -366,6 +366,34 @@ pub fn Table.holds_back(self, key: K) -> List<K> {
   @sorted_keys(tracing.distances_to([node], @links, @tracker).keys().filter(other => other != node))
 }
 
+// Returns a shortest chain of mentions from an entry to an undefined key. It's empty unless the key
+// is waiting. Where there's a choice, each step takes the key and then the place that sort first.
+pub fn Table.why_waiting(self, key: K) -> List<Mention<K, L>> {
+  var node = @node_with(key, :waiting) else return []
+  distances = tracing.distances_from(node, @links, @tracker)
+  var chain = List<Mention<K, L>>()
+  for _ in 0..distances[node] {
+    step = @first_step(node, distances)
+    node = step.key
+    chain.push(Mention { key: @slots.key_at(node), at: step.at })
+  }
+
+  chain
+}
+
+// Returns the first step of a waiting node's chain, with a node in place of its key.
+fn Table.first_step(self, node: Size, distances: Map<Size, Size>) -> Mention<Size, L> {
+  choices = tracing.first_links(node, distances, @links)
+  var best = choices[0]
+  for choice in choices {
+    if choice.to != best.to and @slots.key_at(choice.to) < @slots.key_at(best.to) { best = choice }
+  }
+
+  times = choices.count(choice => choice.to == best.to)
+  uses = @slots.value_at(best.to).uses[best.use_count - times..best.use_count]
+  Mention { key: best.to, at: uses.map(use => use.at).sorted()[0] }
+}
+
 // Returns a key's node, if it has one and has this status.
 fn Table.node_with(self, key: K, status: Status) -> Size? {
   node = try @slots.position(key)

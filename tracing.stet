@@ -3,7 +3,7 @@
 // No search meets a node twice, so each loop has the number of nodes as its limit.
 
 import ./completion { Tracker }
-import ./links { Links, Unpacked }
+import ./links { Link, Links, Unpacked }
 import ./search { Search }
 
 // Returns the undefined nodes that a waiting node leads to.
@@ -27,6 +27,49 @@ internal fn distances_to(undefined: [Size], links: Links, tracker: Tracker) -> M
   }
 
   search.depths
+}
+
+// Returns the nodes on a waiting node's shortest chains, each with the number of steps that are
+// left.
+internal fn distances_from(start: Size, links: Links, tracker: Tracker) -> Map<Size, Size> {
+  (depths, length) = search_to_nearest(start, links, tracker)
+  var distances = Map<Size, Size>()
+  for i in reverse 0..depths.size {
+    node = depths.key_at(i)
+    left = length - depths.value_at(i)
+    is_on_chain = if left == 0 {
+      tracker.status(node) == :undefined
+    } else {
+      links.from(node).any(link => distances.get(link.to) == left - 1)
+    }
+
+    if is_on_chain { distances[node] = left }
+  }
+
+  distances
+}
+
+// Searches from a waiting node only as deep as the nearest undefined one, since what's beyond that
+// may be most of the table. It returns each node's depth, nearest first, and that one's.
+fn search_to_nearest(start: Size, links: Links, tracker: Tracker) -> (Map<Size, Size>, Size) {
+  var search = Search.new([start]), length: Size? = none
+  for _ in 0..tracker.size() {
+    node = search.next() else break
+    depth = search.depths[node]
+    if length == depth { break }
+
+    mentions = incomplete_mentions(node, links, tracker)
+    if mentions.any(mention => tracker.status(mention) == :undefined) { length = depth + 1 }
+    search.follow(mentions)
+  }
+
+  (search.depths, length else panic("a waiting node leads to an undefined one"))
+}
+
+// Returns a waiting node's links that begin a shortest chain.
+internal fn first_links(node: Size, distances: Map<Size, Size>, links: Links) -> List<Link> {
+  left = distances[node] - 1
+  links.from(node).filter(link => distances.get(link.to) == left)
 }
 
 fn incomplete_mentions(node: Size, links: Links, tracker: Tracker) -> List<Size> {

@@ -79,6 +79,31 @@ fn History.holds_back(self, key: Int) -> List<Int> {
   all_names().filter(other => @waits_for(other).has(key))
 }
 
+// Every chain from a key to an undefined one that has just this many steps.
+fn History.chains(self, key: Int, length: Int) -> List<List<(Int, Int)>> {
+  definition = @definition(key) else return if length == 0 { [[]] } else { [] }
+  var chains = List<List<(Int, Int)>>()
+  if length == 0 { return chains }
+  for (other, at) in Set.of(definition.mentions) {
+    first: List<(Int, Int)> = [(other, at)]
+    for rest in @chains(other, length - 1) { chains.push(first + rest) }
+  }
+
+  chains
+}
+
+fn History.why_waiting(self, key: Int) -> List<Mention<Int, Int>> {
+  if @waits_for(key).is_empty() { return [] }
+  for length in 1..all_names().size {
+    chains = @chains(key, length)
+    best =
+      chains.min_by(chain => (chain.map(step => step.0), chain.map(step => step.1))) else continue
+    return best.map(((other, at)) => Mention { key: other, at })
+  }
+
+  panic("a waiting key has no chain")
+}
+
 fn all_names() -> List<Int> { [0, 1, 2, 3, 4, 5] }
 
 test "every answer follows from the steps that were accepted" (steps: List<Step>) {
@@ -101,6 +126,7 @@ test "every answer follows from the steps that were accepted" (steps: List<Step>
       expect (table.status(key) == :complete) == announced.has(key)
       expect table.waits_for(key) == history.waits_for(key)
       expect table.holds_back(key) == history.holds_back(key)
+      expect table.why_waiting(key) == history.why_waiting(key)
       if history.definition(key) is some(definition) {
         values.push((key, definition.value))
       } else if not uses.is_empty() {

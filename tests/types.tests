@@ -32,3 +32,12 @@ test "locations that each hold a NaN tie, and stay in the order that they were r
   for line in [2, 1, 3] { table.use(0, (line, nan)) }
   expect table.missing()[0].places.map(place => place.0) == [2, 1, 3]
 }
+
+test "a step's place is the one that `missing` lists first, even among zeros and NaNs" {
+  floats = [0.0, -0.0, 0.0 / 0.0, -1.0]
+  places = [(1, each(floats)), (each(0, 1), each(floats)), (each(0, 1), each(floats))]
+  var table = Table<Int, Int, (Int, F64)>.new()
+  _ = table.define(0, 0, (0, 0.0), places.map(at => Mention { key: 1, at }))
+  (step, listed) = (table.why_waiting(0)[0].at, table.missing()[0].places[0])
+  expect step.0 == listed.0 and step.1.bits() == listed.1.bits()
+}

@@ -17,6 +17,7 @@ fn define(edit table: Names, key: Str, at: Int, mentioned: Str = "") -> ignorabl
 fn expect_no_answers(table: Names, key: Str) {
   expect table.waits_for(key).is_empty()
   expect table.holds_back(key).is_empty()
+  expect table.why_waiting(key).is_empty()
 }
 
 fn farm<V: Owned>(value_of: fn(Str) -> V) -> Table<Text, V, Int> {
@@ -32,6 +33,7 @@ fn farm<V: Owned>(value_of: fn(Str) -> V) -> Table<Text, V, Int> {
 test "a missing key holds back all that leads to it, and nothing else" {
   table = farm(key => "the {key}")
   expect table.waits_for("barn") == ["hay"]
+  expect table.why_waiting("barn") == mentions("cow@3 hay@4")
   expect table.holds_back("hay") == ["barn", "cow"]
   expect table.holds_back("fox").is_empty() and table.holds_back("cow").is_empty()
   expect_no_answers(table, "nest")
@@ -41,11 +43,11 @@ test "the answers follow the table as it grows" {
   var table = Names.new()
   define(edit table, "a", 1, "b@1 z@2")
   define(edit table, "b", 3, "c@3")
-  expect table.waits_for("a") == ["c", "z"]
+  expect table.waits_for("a") == ["c", "z"] and table.why_waiting("a") == mentions("z@2")
   expect table.holds_back("c") == ["a", "b"] and table.holds_back("z") == ["a"]
 
   expect define(edit table, "z", 4) == [["z"]]
-  expect table.waits_for("a") == ["c"]
+  expect table.waits_for("a") == ["c"] and table.why_waiting("a") == mentions("b@1 c@3")
   expect table.holds_back("z").is_empty()
 }
 
@@ -59,7 +61,7 @@ test "ties go to the key and then the place that sort first, in any order of def
     }
   }
 
-  expect table.waits_for("a") == ["x", "y"]
+  expect table.waits_for("a") == ["x", "y"] and table.why_waiting("a") == mentions("b@7 y@3")
 }
 
 test "a cycle waits for what's outside it" {
@@ -67,6 +69,8 @@ test "a cycle waits for what's outside it" {
   define(edit table, "hen", 1, "hen@1 egg@2")
   define(edit table, "egg", 3, "hen@3 nest@4")
   expect table.waits_for("hen") == ["nest"] and table.waits_for("egg") == ["nest"]
+  expect table.why_waiting("hen") == mentions("egg@2 nest@4")
+  expect table.why_waiting("egg") == mentions("nest@4")
   expect table.holds_back("nest") == ["egg", "hen"]
 
   expect define(edit table, "nest", 5) == [["nest"], ["egg", "hen"]]
@@ -79,4 +83,14 @@ test "a refused definition leaves nothing to wait for" {
   expect table.define("a", "second", 2, mentions("c@2")) fails _
   expect table.waits_for("a") == ["b"]
   expect_no_answers(table, "c")
+}
+
+test "a step's place is in its own definition, whoever else asked for the key" {
+  var table = Names.new()
+  table.use("z", 1)
+  define(edit table, "a", 2, "z@3")
+  define(edit table, "b", 7, "z@9 a@4 z@8 z@10")
+  define(edit table, "c", 5, "z@5")
+  table.use("z", 6)
+  expect table.why_waiting("b") == mentions("z@8")
 }
