@@ -47,6 +47,26 @@ Unresolved<K: Shown, L: Shown> is Shown {
   }
 }
 
+// An entry that's still waiting, with the first step of its chain and the missing key that the
+// chain ends at. Those two keys are shared, since they may be long and may hold back many entries.
+pub data HeldBack<K: Owned, V, L> {
+  key: K,
+  value: V,
+  at: L,
+  first_step: Mention<Frozen<K>, L>,
+  ends_at: Frozen<K>,
+}
+
+// What a partial finish gives. Each part is sorted by key.
+pub data Partial<K: Key + Owned, V, L> {
+  complete: Map<K, V>,
+  held_back: List<HeldBack<K, V, L>>,
+  missing: List<Missing<K, L>>,
+}
+
+// A node's chain, in brief. An undefined node's has no steps, and ends at its own key.
+type Route<K: Owned, L> { key: Frozen<K>, first_step: Mention<Frozen<K>, L>?, ends_at: Frozen<K> }
+
 type Definition<V, L> { value: V, at: L }
 type Slot<K: Owned, V, L> { definition: Definition<V, L>? = none, uses: List<Use<K, L>> = [] }
 
@@ -450,6 +470,49 @@ pub fn Table.finish(take self) -> Map<K, V> fails Unresolved<K, L> {
   }
 
   values
+}
+
+// Returns the entries that are complete, those that are held back and the keys that are missing.
+pub fn Table.finish_partial(take self) -> Partial<K, V, L> {
+  missing = @missing()
+  var routes = @routes(), complete = List<(K, V)>(), held_back = List<HeldBack<K, V, L>>()
+  for node, (key, slot) in take @slots.into_list() {
+    Definition { value, at } = take slot.definition else continue
+    if routes[node].take() is some(Route { first_step: some(first_step), ends_at, .. }) {
+      held_back.push(HeldBack { key, value, at, first_step, ends_at })
+    } else {
+      complete.push((key, value))
+    }
+  }
+
+  complete.sort_with((a, b) => a.0 < b.0)
+  held_back.sort_with((a, b) => a.key < b.key)
+  Partial { complete: Map.of_pairs(complete), held_back, missing }
+}
+
+// Returns each node's route, or none if it's complete. After its first step, a chain is the chain
+// of the node that it has reached. So they're worked out nearest first, and no chain is walked.
+fn Table.routes(self) -> List<Route<K, L>?> {
+  nodes = List<Size>.filled_by(@slots.size, node => node)
+  undefined = nodes.filter(node => @tracker.status(node) == :undefined)
+  distances = tracing.distances_to(undefined, @links, @tracker)
+  var routes = List<Route<K, L>?>.filled(@slots.size, none)
+  for node, distance in distances {
+    key = Frozen.of(copy @slots.key_at(node))
+    if distance == 0 {
+      routes[node] = Route { key, first_step: none, ends_at: key }
+    } else {
+      step = @first_step(node, distances)
+      next = routes[step.key] else panic("a nearer node has its route")
+      routes[node] = Route {
+        key,
+        first_step: Mention { key: next.key, at: step.at },
+        ends_at: next.ends_at,
+      }
+    }
+  }
+
+  routes
 }
 
 // The claims above are written in terms of these definitions, which are never compiled.

@@ -1,6 +1,6 @@
 // Runs generated histories through the public interface, and compares it with a plain log of what
 // was accepted.
-import forwardrefs { Duplicate, Mention, Missing, Table, Use }
+import forwardrefs { Duplicate, HeldBack, Mention, Missing, Table, Use }
 import random
 
 // With so few keys and lines, steps often share them.
@@ -104,6 +104,16 @@ fn History.why_waiting(self, key: Int) -> List<Mention<Int, Int>> {
   panic("a waiting key has no chain")
 }
 
+fn History.held_back(self) -> List<HeldBack<Int, u8, Int>> {
+  all_names().filter_map(key => {
+    Definition { value, at, .. } = try @definition(key)
+    chain = @why_waiting(key)
+    (first, last) = (try chain.first(), try chain.last())
+    first_step = Mention<Frozen<Int>, Int> { key: Frozen.of(first.key), at: first.at }
+    HeldBack<Int, u8, Int> { key, value, at, first_step, ends_at: Frozen.of(last.key) }
+  })
+}
+
 fn all_names() -> List<Int> { [0, 1, 2, 3, 4, 5] }
 
 test "every answer follows from the steps that were accepted" (steps: List<Step>) {
@@ -135,6 +145,10 @@ test "every answer follows from the steps that were accepted" (steps: List<Step>
     }
 
     expect outcome(table) == if missing.is_empty() { :map(values) } else { :missing(missing) }
+
+    partial = (copy table).finish_partial()
+    expect partial.held_back == history.held_back() and partial.missing == missing
+    expect partial.complete.into_list() == values.filter(((key, _)) => announced.has(key))
   }
 }
 

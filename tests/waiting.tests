@@ -1,5 +1,5 @@
 // Examples of why entries wait. A place is a number, and "b@3" is a mention of b at place 3.
-import forwardrefs { Mention, Table }
+import forwardrefs { Mention, Partial, Table }
 
 type Names = Table<Text, Text, Int>
 
@@ -20,6 +20,16 @@ fn expect_no_answers(table: Names, key: Str) {
   expect table.why_waiting(key).is_empty()
 }
 
+// Describes each part of a partial finish on a line of its own.
+fn lines(partial: Partial<Text, Text, Int>) -> List<Text> {
+  partial.complete.map((key, value) => "{key}: {value}")
+    + partial.held_back.map(held => {
+      step = "{held.first_step.key.value}@{held.first_step.at}"
+      "{held.key}@{held.at}: {held.value}, by {step} to {held.ends_at.value}"
+    })
+    + partial.missing.map(missing => "no {missing.key} at {missing.places}")
+}
+
 fn farm<V: Owned>(value_of: fn(Str) -> V) -> Table<Text, V, Int> {
   var table = Table<Text, V, Int>.new()
   _ = table.define("straw", value_of("straw"), 1)
@@ -37,6 +47,26 @@ test "a missing key holds back all that leads to it, and nothing else" {
   expect table.holds_back("hay") == ["barn", "cow"]
   expect table.holds_back("fox").is_empty() and table.holds_back("cow").is_empty()
   expect_no_answers(table, "nest")
+  expect lines(table.finish_partial()) == [
+    "nest: the nest",
+    "straw: the straw",
+    "barn@3: the barn, by cow@3 to hay",
+    "cow@4: the cow, by hay@4 to hay",
+    "no fox at [5]",
+    "no hay at [4]",
+  ]
+}
+
+test "an empty table's partial finish is empty" {
+  expect lines(Names.new().finish_partial()).is_empty()
+}
+
+unique type Deed { name: Text }
+
+test "a partial finish gives back values that can't be copied" {
+  partial = farm(key => Deed { name: key }).finish_partial()
+  expect partial.complete.map((_, deed) => copy deed.name) == ["nest", "straw"]
+  expect partial.held_back.map(held => copy held.value.name) == ["barn", "cow"]
 }
 
 test "the answers follow the table as it grows" {
@@ -62,6 +92,13 @@ test "ties go to the key and then the place that sort first, in any order of def
   }
 
   expect table.waits_for("a") == ["x", "y"] and table.why_waiting("a") == mentions("b@7 y@3")
+  expect lines(table.finish_partial()) == [
+    "a@1: the a, by b@7 to y",
+    "b@3: the b, by y@3 to y",
+    "c@4: the c, by x@4 to x",
+    "no x at [4]",
+    "no y at [3]",
+  ]
 }
 
 test "a cycle waits for what's outside it" {
@@ -75,6 +112,7 @@ test "a cycle waits for what's outside it" {
 
   expect define(edit table, "nest", 5) == [["nest"], ["egg", "hen"]]
   for key in ["egg", "hen", "nest"] { expect_no_answers(table, key) }
+  expect lines(table.finish_partial()) == ["egg: the egg", "hen: the hen", "nest: the nest"]
 }
 
 test "a refused definition leaves nothing to wait for" {
@@ -83,6 +121,7 @@ test "a refused definition leaves nothing to wait for" {
   expect table.define("a", "second", 2, mentions("c@2")) fails _
   expect table.waits_for("a") == ["b"]
   expect_no_answers(table, "c")
+  expect lines(table.finish_partial()) == ["a@1: first, by b@1 to b", "no b at [1]"]
 }
 
 test "a step's place is in its own definition, whoever else asked for the key" {
