@@ -51,7 +51,11 @@ fn run(steps: [Step]) -> Int {
     }
 
     listed += groups.size + table.uses(mention.key).size + table.missing().size
+    listed += table.waits_for(step.key.text()).size + table.why_waiting(step.key.text()).size
+    listed += table.holds_back(mention.key).size
   }
+
+  listed += (copy table).finish_partial().held_back.size
 
   values = table.finish() catch unresolved { return listed + unresolved.missing.size }
   listed + values.size
