@@ -38,6 +38,7 @@ fn try_table<K: Key + Ordered + Copy + Owned + Shown, V: Owned, L: Ordered + Cop
   table.use(egg, late)
   _ = table.define(hen, make_value(), early, [Mention { key: egg, at: early }])
   Console.print("{table.status(hen)}, with {table.uses(egg).size} uses of {table.missing()[0].key}")
+  Console.print("{table.waits_for(hen)} {table.holds_back(egg)} {table.why_waiting(hen)[0].at}")
   _ = table.define(hen, make_value(), late) catch duplicate { Console.print("{duplicate}") }
   Console.print("{table.define(egg, make_value(), late, [Mention { key: hen, at: late }])}")
   if table.get(egg) is none or table.defined_at(egg) != late { panic("the definition was lost") }
@@ -46,6 +47,12 @@ fn try_table<K: Key + Ordered + Copy + Owned + Shown, V: Owned, L: Ordered + Cop
   var unfinished = Table<K, V, L>.new()
   for place in [late, early] { unfinished.use(egg, place) }
   _ = unfinished.finish() catch unresolved { Console.print("{unresolved}") }
+
+  var draft = Table<K, V, L>.new()
+  _ = draft.define(hen, make_value(), early, [Mention { key: egg, at: late }])
+  for held in draft.finish_partial().held_back {
+    Console.print("{held.key} at {held.at} needs {held.ends_at.value} at {held.first_step.at}")
+  }
 }
 
 fn main() {
@@ -61,13 +68,17 @@ stet release
 out/main > printed
 diff -u - printed <<'END'
 waiting, with 2 uses of ["farm", "egg"]
+[["farm", "egg"]] [["farm", "hen"]] 0.5
 ["farm", "hen"] is defined at 0.5, and again at 1.5
 [[["farm", "egg"], ["farm", "hen"]]]
 [["farm", "egg"], ["farm", "hen"]]
 ["farm", "egg"] isn't defined, but is used at 0.5, 1.5
+["farm", "hen"] at 0.5 needs ["farm", "egg"] at 1.5
 waiting, with 2 uses of Id { kind: "egg", number: 2 }
+[Id { kind: "egg", number: 2 }] [Id { kind: "hen", number: 1 }] ("coop", 9)
 Id { kind: "hen", number: 1 } is defined at ("coop", 9), and again at ("yard", 1)
 [[Id { kind: "egg", number: 2 }, Id { kind: "hen", number: 1 }]]
 [Id { kind: "egg", number: 2 }, Id { kind: "hen", number: 1 }]
 Id { kind: "egg", number: 2 } isn't defined, but is used at ("coop", 9), ("yard", 1)
+Id { kind: "hen", number: 1 } at ("coop", 9) needs Id { kind: "egg", number: 2 } at ("yard", 1)
 END
