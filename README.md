@@ -1,7 +1,7 @@
 # forwardrefs
 A write-once map whose keys can be used before they're defined, for importers and document builders that meet a reference before the thing that it names.
 
-You record uses with their locations, and define keys with values that may mention other keys. An entry is *complete* once it and everything that it leads to are defined. Each definition announces the entries that it completes, and entries that refer to each other come out together. Finishing gives the whole map, or else the missing keys with every place that asked for them.
+You record uses with their locations, and define keys with values that may mention other keys. An entry is *complete* once it and everything that it leads to are defined. Each definition announces the entries that it completes, and entries that refer to each other come out together. Finishing gives the whole map, or else the missing keys with every place that asked for them. You can also ask why an entry is waiting, or finish with just what's complete.
 
 ## Using it
 Add the package to your program with `stet add DIR scope/forwardrefs`, where DIR is this folder.
@@ -31,6 +31,30 @@ fn main() {
 }
 ```
 
+If a few broken references shouldn't cost you the rest, end with a partial finish instead.
+
+```stet
+import scope/forwardrefs { Mention, Table }
+
+fn main() {
+  var table = Table<Text, Text, Int>.new()
+  _ = table.define("straw", "dry stalks", 1)
+  _ = table.define("barn", "where a cow lives", 2, [Mention { key: "cow", at: 2 }])
+  _ = table.define("cow", "eats hay", 3, [Mention { key: "hay", at: 3 }])
+
+  // Ask any questions first, since finishing takes the table.
+  Console.print("hay holds back {table.holds_back("hay").join(", ")}")  // hay holds back barn, cow
+
+  partial = table.finish_partial()
+  Console.print("kept {partial.complete.keys().join(", ")}")  // kept straw
+  for held in partial.held_back {
+    // barn needs hay: see line 2
+    // cow needs hay: see line 3
+    Console.print("{held.key} needs {held.ends_at.value}: see line {held.first_step.at}")
+  }
+}
+```
+
 demo/main.stet is a longer example, which imports a glossary.
 
 | Call | What it does |
@@ -41,13 +65,19 @@ demo/main.stet is a longer example, which imports a glossary.
 | `get(key)`, `defined_at(key)` | Return a defined key's value and location, even if it's still waiting. |
 | `uses(key)` | Says who has asked for a key: each place, and the key whose definition it's in, if any. That key is a `Frozen`, so read it as `use.by?.value`. Use this to patch those places when the key is announced. |
 | `missing()` | Returns the keys that have been asked for but aren't defined yet, with their places. |
-| `finish()` | Takes the table, and returns a Map of every value. If any key is missing, it fails with `Unresolved { missing }`, and the values go with the table. To carry on instead, call `missing()` first. |
+| `waits_for(key)` | Returns every undefined key that an entry leads to, sorted. It's empty unless the key is waiting. |
+| `holds_back(key)` | Returns every defined entry that leads to a key, sorted. It's empty unless the key is undefined. A use outside any definition holds nothing back. |
+| `why_waiting(key)` | Returns a shortest *chain* of mentions from an entry to an undefined key. It's empty unless the key is waiting. Of the shortest chains, it's the one whose first key sorts first, then its second, and so on. If a definition mentions the next key more than once, the step has the place that sorts first. |
+| `finish()` | Takes the table, and returns a Map of every value. If any key is missing, it fails with `Unresolved { missing }`, and the values go with the table. To keep them, use `finish_partial()`. |
+| `finish_partial()` | Takes the table, and never fails. It returns `Partial { complete, held_back, missing }`: a Map of the complete entries' values, a list of the other entries, and what `missing()` returns, each sorted by key. An entry that's held back has its `key`, its `value`, the place that it's defined `at`, its chain's `first_step` and the missing key that the chain `ends_at`. Those last two keys are shared as `Frozen`s, so read them as `first_step.key.value` and `ends_at.value`. |
 
 The table doesn't look inside a value, so pass every key that it refers to as a mention.
 
 The map, the missing keys and their places are all sorted, so keys and locations need `<`. Text, numbers and tuples such as `(file, line)` have it, and so does a record that says `is Ordered`. A value can be of any type that owns its data, even one that can't be copied.
 
 Recording n keys and uses takes O(n log n) time in all, whatever their order, and nothing is recursive. Memory is in proportion to the bytes that you pass in. A million integer keys took under a second as a chain or a ring, and about four seconds with three random mentions each, in about 420 MB. With URLs for keys and `(file, line)` for locations, the last took under six seconds and 800 MB. `missing()` looks at every key, so don't call it after each definition.
+
+`waits_for`, `holds_back` and `why_waiting` change nothing, and you can ask them at any time. Their time depends on the waiting entries that they pass through and those entries' mentions, and not on the size of the table. `why_waiting` looks no deeper than its chain is long. Asking about every entry of one long chain still takes quadratic time, but a partial finish covers them all in O(n log n).
 
 ## What's proved
 - A second definition of a key is refused, reports both locations and changes nothing. A first one is always accepted, and no later call changes it.
