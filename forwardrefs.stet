@@ -9,7 +9,7 @@ pub module
 part proofs/forwardrefs
 
 import ./completion { Tracker }
-import ./links { Link, Links }
+import ./links { Links }
 import ./paths
 import ./tracing
 
@@ -206,13 +206,7 @@ pub fn Table.define(
   @tracker.grow_to(@slots.size)
   @links.grow_to(@slots.size)
   @slots.value_at(node).definition = Definition { value, at }
-
-  // A key that's complete stays so, and no question follows a mention of it.
-  @links.add(node, mentioned, to => {
-    if @tracker.status(to) == :complete { return none }
-    Link { to, use_count: @slots.value_at(to).uses.size }
-  })
-
+  link_all(edit @links, node, mentioned, @slots, @tracker)
   spec tracker_before = @tracker
   groups = @tracker.define(node, mentioned)
   announced = groups.map(group => @sorted_keys(group))
@@ -251,6 +245,20 @@ fn Table.record_all(edit self, mentions: [Mention<K, L>], by: K) -> List<Size> {
   }
 
   nodes
+}
+
+// Keeps the mentions that a node may wait on. A node that's complete stays so, and no question
+// follows a mention of it.
+fn link_all<K: Key + Owned, V, L>(
+  edit links: Links,
+  node: Size,
+  mentioned: [Size],
+  slots: Map<K, Slot<K, V, L>>,
+  tracker: Tracker,
+) {
+  for to in mentioned {
+    if tracker.status(to) != :complete { links.add(node, to, slots.value_at(to).uses.size) }
+  }
 }
 
 // Adds to a key's uses, and returns its node.

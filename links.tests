@@ -10,27 +10,27 @@ test "links read back as they were added, in both directions" (
 ) {
   var rng = random.new(seed), order = List<Size>.filled_by(size, node => node)
   rng.shuffle(edit order)
-  var links = Links.new(), expected = List.filled(size, List<Link>())
+  var links = Links.new(), expected = List.filled(size, List<(Size, Size)>())
   links.grow_to(size)
   for source in order {
-    mentions = List<Size>.filled_by(rng.below(6), _ => rng.below(size))
-    kept = mentions.filter(to => to % 4 != 3)
-    expected[source] = kept.map(to => Link { to, use_count: use_counts[to % 4] })
-    links.add(source, mentions, to => Link { to, use_count: try use_counts.get(to % 4) })
+    for _ in 0..rng.below(6) {
+      (to, use_count) = (rng.below(size), use_counts[rng.below(3)])
+      expected[source].push((to, use_count))
+      links.add(source, to, use_count)
+    }
   }
 
   var unpacked = Unpacked.new()
   for node in 0..size {
-    expect links.from(node) == expected[node]
+    expect links.from(node).map(link => (link.to, link.use_count)) == expected[node]
     expect links.sources(node, edit unpacked)
-      == order.reversed().filter(source => expected[source].any(link => link.to == node))
+      == order.reversed().filter(source => expected[source].any(link => link.0 == node))
   }
 }
 
 test "a link that's like the one before takes three bytes, however large its numbers" {
   var links = Links.new()
   links.grow_to(100_000)
-  mentions = List<Size>.filled_by(1000, n => 50_000 + n)
-  links.add(0, mentions, to => Link { to, use_count: 1_000_000 })
+  for to in 50_000..51_000 { links.add(0, to, 1_000_000) }
   expect links.bytes.size == 3 * 1000 + 4
 }
