@@ -9,7 +9,7 @@ pub module
 part proofs/forwardrefs
 
 import ./completion { Tracker }
-import ./links { Links }
+import ./links { Link, Links }
 import ./paths
 import ./tracing
 
@@ -83,6 +83,7 @@ pub type Table<K: Key + Ordered + Copy + Owned, V: Owned, L: Ordered + Copy + Ow
   claim every node in 0..@slots.size {
     (@tracker.status(node) == :undefined) == (@slots.value_at(node).definition is none)
   }
+  claim tracing.are_in_step(@links, @tracker) and find_their_uses(@links.outgoing, @slots)
 
 pub fn Table.new() -> Table<K, V, L> {
   claim never panics
@@ -202,10 +203,18 @@ pub fn Table.define(
   if @defined_at(key) is some(first) { fail Duplicate { key, first, second: at } }
 
   mentioned = @record_all(mentions, key)
+  spec recorded = self
   node = @slots.position_or_insert(key, Slot {})
   @tracker.grow_to(@slots.size)
   @links.grow_to(@slots.size)
   @slots.value_at(node).definition = Definition { value, at }
+  proof uses_last(recorded.links.outgoing, recorded.slots, @links.outgoing, @slots)
+  prove every to in mentioned {
+    ends_with_uses_by(@slots.value_at(to).uses, mentioned.count_of(to), key)
+  } by {
+    mentions_are_last(recorded, old self, mentions, mentioned, key, to)
+  }
+
   link_all(edit @links, node, mentioned, @slots, @tracker)
   spec tracker_before = @tracker
   groups = @tracker.define(node, mentioned)
@@ -256,7 +265,40 @@ fn link_all<K: Key + Owned, V, L>(
   slots: Map<K, Slot<K, V, L>>,
   tracker: Tracker,
 ) {
-  for to in mentioned {
+  proved require links.outgoing.size == slots.size and tracker.size() == slots.size
+  proved require node < slots.size and links.outgoing[node].is_empty()
+  proved require find_their_uses(links.outgoing, slots)
+  proved require every to in mentioned {
+    to < slots.size
+      and ends_with_uses_by(slots.value_at(to).uses, mentioned.count_of(to), slots.key_at(node))
+  }
+
+  claim links.outgoing.size == slots.size and find_their_uses(links.outgoing, slots)
+  claim every n, outgoing in links.outgoing { n == node or outgoing == (old links).outgoing[n] }
+  claim every link in links.outgoing[node] { mentioned.has(link.to) }
+  claim every to in mentioned {
+    tracker.status(to) == :complete or any link in links.outgoing[node] { link.to == to }
+  }
+
+  for done, to in mentioned {
+    invariant links.outgoing.size == slots.size
+    invariant links.latest == node or links.outgoing[node].is_empty()
+    invariant every n, outgoing in links.outgoing {
+      n == node or outgoing == (old links).outgoing[n]
+    }
+
+    invariant every link in links.outgoing[node] {
+      mentioned.has(link.to) and link.use_count == slots.value_at(link.to).uses.size
+    }
+
+    invariant every n in 0..slots.size {
+      times_linked(links.outgoing[node], n) <= mentioned[..done].count_of(n)
+    }
+
+    invariant every n in mentioned[..done] {
+      tracker.status(n) == :complete or any link in links.outgoing[node] { link.to == n }
+    }
+
     if tracker.status(to) != :complete { links.add(node, to, slots.value_at(to).uses.size) }
   }
 }
@@ -280,6 +322,7 @@ fn Table.record(edit self, key: K, take use: Use<K, L>) -> Size {
   }
 
   @slots.value_at(node).uses.push(use)
+  proof uses_last(old @links.outgoing, old @slots, @links.outgoing, @slots)
   node
 }
 

@@ -75,3 +75,18 @@ internal fn first_links(node: Size, distances: Map<Size, Size>, links: Links) ->
 fn incomplete_mentions(node: Size, links: Links, tracker: Tracker) -> List<Size> {
   links.from(node).map(link => link.to).filter(to => tracker.status(to) != :complete)
 }
+
+// The claims above are written in terms of these definitions, which are never compiled.
+
+// Whether the links are the tracker's mentions, apart from some that are complete.
+pub spec fn are_in_step(links: Links, tracker: Tracker) -> Bool {
+  links.outgoing.size == tracker.size()
+    and (every n, outgoing in links.outgoing {
+      every link in outgoing { tracker.graph[n].has(link.to) }
+    })
+    and every n, outgoing in links.outgoing {
+      every mention in tracker.graph[n] {
+        tracker.status(mention) == :complete or any link in outgoing { link.to == mention }
+      }
+    }
+}

@@ -50,3 +50,88 @@ proof fn keys_are_ordered<K: Key + Ordered>() {
     }
   }
 }
+
+spec fn times_linked(links: [Link], to: Size) -> Int { links.count(link => link.to == to) }
+
+// Whether the last few uses are all in the definition of a key.
+spec fn ends_with_uses_by<K: Key + Owned, L>(uses: [Use<K, L>], count: Int, key: K) -> Bool {
+  0 <= count <= uses.size
+    and every i in uses.size - count..uses.size { uses[i].by is some(by) and by.value == key }
+}
+
+// Whether each link's `use_count` comes just after the uses that its own node made.
+spec fn find_their_uses<K: Key + Owned, V, L>(
+  outgoing: [List<Link>],
+  slots: Map<K, Slot<K, V, L>>,
+) -> Bool {
+  opaque
+
+  outgoing.size == slots.size and every n, links in outgoing {
+    every link in links {
+      link.to < slots.size
+        and link.use_count <= slots.value_at(link.to).uses.size
+        and ends_with_uses_by(
+          slots.value_at(link.to).uses[..link.use_count],
+          times_linked(links, link.to),
+          slots.key_at(n),
+        )
+    }
+  }
+}
+
+// More keys and more uses don't change that.
+proof fn uses_last<K: Key + Owned, V, L>(
+  outgoing: [List<Link>],
+  slots: Map<K, Slot<K, V, L>>,
+  more_outgoing: [List<Link>],
+  more_slots: Map<K, Slot<K, V, L>>,
+) {
+  require find_their_uses(outgoing, slots) and outgoing.size == slots.size
+  require more_outgoing.size == more_slots.size and slots.size <= more_slots.size
+  require every n, links in more_outgoing {
+    if n < slots.size { links == outgoing[n] } else { links.is_empty() }
+  }
+
+  require every n in 0..slots.size {
+    more_slots.key_at(n) == slots.key_at(n)
+      and slots.value_at(n).uses.size <= more_slots.value_at(n).uses.size
+      and every i, use in slots.value_at(n).uses { identical(more_slots.value_at(n).uses[i], use) }
+  }
+
+  claim find_their_uses(more_outgoing, more_slots)
+}
+
+proof fn mentions_are_last<K: Key + Ordered + Copy + Owned, V: Owned, L: Ordered + Copy + Owned>(
+  table: Table<K, V, L>,
+  before: Table<K, V, L>,
+  mentions: [Mention<K, L>],
+  nodes: [Size],
+  by: K,
+  node: Size,
+) {
+  require node < table.slots.size and table.has_nodes(mentions, nodes)
+
+  spec key = table.slots.key_at(node)
+
+  require identical(table.uses(key), before.uses(key) + uses_among(mentions, key, by))
+
+  claim ends_with_uses_by(table.slots.value_at(node).uses, nodes.count_of(node), by)
+
+  one_use_each(table, mentions, nodes, by, node)
+}
+
+proof fn one_use_each<K: Key + Ordered + Copy + Owned, V: Owned, L: Ordered + Copy + Owned>(
+  table: Table<K, V, L>,
+  mentions: [Mention<K, L>],
+  nodes: [Size],
+  by: K,
+  node: Size,
+) {
+  require node < table.slots.size and table.has_nodes(mentions, nodes)
+  decreases nodes.size
+  claim uses_among(mentions, table.slots.key_at(node), by).size == nodes.count_of(node)
+
+  if nodes.size > 0 {
+    one_use_each(table, mentions[..nodes.size - 1], nodes[..nodes.size - 1], by, node)
+  }
+}

@@ -1,0 +1,70 @@
+// The terms and lemmas that only the links' own proofs use.
+
+part of links
+
+// The `earlier` of the first link to a target.
+spec fn earlier_of(links: [Link], target: Size) -> Size? {
+  if links.find_where(link => link.to == target) is some(i) { links[i].earlier } else { none }
+}
+
+spec fn packed_number(number: Size, before: Size) -> [u8] {
+  leb128.encoding(Int(leb128.zigzag(number - before)))
+}
+
+spec fn packed_link(link: Link, before: Link) -> [u8] {
+  opaque
+
+  claim result.size >= 1
+
+  packed_number(link.to, before.to)
+    + packed_number(link.use_count, before.use_count)
+    + packed_number(link.earlier, before.earlier)
+}
+
+spec fn last_of(source: Size, links: [Link]) -> Link { links.last() else origin(source) }
+
+spec fn packed(source: Size, links: [Link]) -> [u8] {
+  claim result.size >= links.size
+
+  last = links.last() else return []
+  rest = links[..links.size - 1]
+  packed(source, rest) + packed_link(last, last_of(source, rest))
+}
+
+proof fn parts_appear(bytes: [u8], at: Int, link: Link, before: Link) {
+  require appears_at(bytes, packed_link(link, before), at)
+
+  spec to = packed_number(link.to, before.to)
+  spec use_count = packed_number(link.use_count, before.use_count)
+  spec earlier = packed_number(link.earlier, before.earlier)
+  claim appears_at(bytes, to, at)
+  claim appears_at(bytes, use_count, at + to.size)
+  claim appears_at(bytes, earlier, at + to.size + use_count.size)
+  claim packed_link(link, before).size == to.size + use_count.size + earlier.size
+
+  halves_appear(bytes, at, to + use_count, earlier)
+  halves_appear(bytes, at, to, use_count)
+}
+
+proof fn halves_appear(bytes: [u8], at: Int, first: [u8], second: [u8]) {
+  require appears_at(bytes, first + second, at)
+  claim appears_at(bytes, first, at) and appears_at(bytes, second, at + first.size)
+}
+
+proof fn link_is_packed(bytes: [u8], start: Int, source: Size, links: [Link], i: Int) {
+  require appears_at(bytes, packed(source, links), start) and 0 <= i < links.size
+  decreases links.size
+
+  spec link = packed_link(links[i], last_of(source, links[..i]))
+  claim appears_at(bytes, link, start + packed(source, links[..i]).size)
+  claim packed(source, links[..i + 1]).size == packed(source, links[..i]).size + link.size
+
+  rest = links[..links.size - 1]
+  halves_appear(
+    bytes,
+    start,
+    packed(source, rest),
+    packed_link(links[rest.size], last_of(source, rest)),
+  )
+  if i < rest.size { link_is_packed(bytes, start, source, rest, i) }
+}
