@@ -427,24 +427,70 @@ pub fn Table.missing(self) -> List<Missing<K, L>> {
 
 // Returns the undefined keys that an entry leads to, sorted. It's empty unless the key is waiting.
 pub fn Table.waits_for(self, key: K) -> List<K> {
+  claim never panics
+  claim terminates
+  claim is_ascending(result) and result.is_empty() == not @is_waiting(key)
+  claim every other: K {
+    result.has(other) == (@is_waiting(key) and @is_missing(other) and @leads_to(key, other))
+  }
+
   node = @node_with(key, :waiting) else return []
+  proof completion.complete_means_all_defined(@tracker, node)
   @sorted_keys(tracing.awaited_by(node, @links, @tracker))
 }
 
 // Returns the defined entries that lead to a key, sorted. It's empty unless the key is undefined.
 pub fn Table.holds_back(self, key: K) -> List<K> {
+  claim never panics
+  claim terminates
+  claim is_ascending(result)
+  claim every other: K {
+    result.has(other) == (@get(key) is none and @get(other) is not none and @leads_to(other, key))
+  }
+
   node = @node_with(key, :undefined) else return []
-  @sorted_keys(tracing.distances_to([node], @links, @tracker).keys().filter(other => other != node))
+  distances = tracing.distances_to([node], @links, @tracker)
+  holders = distances.keys().filter(other => other != node)
+  proof tracing.undefined_leads_nowhere(@tracker, node)
+  prove every n in 0..@slots.size { distances.has(n) == paths.leads_to(@tracker.graph, n, node) }
+  prove every n in 0..@slots.size {
+    holders.has(n) == (@tracker.status(n) != :undefined and paths.leads_to(@tracker.graph, n, node))
+  }
+
+  @sorted_keys(holders)
 }
 
 // Returns a shortest chain of mentions from an entry to an undefined key. It's empty unless the key
 // is waiting. Where there's a choice, each step takes the key and then the place that sort first.
 pub fn Table.why_waiting(self, key: K) -> List<Mention<K, L>> {
+  claim never panics
+  claim terminates
+  claim result.is_empty() == not @is_waiting(key)
+  claim if result.last() is some(last) {
+    @is_missing(last.key) and @leads_to(key, last.key) and not @waits_within(key, result.size - 1)
+  }
+
+  claim every i, step in result {
+    from = if i == 0 { key } else { result[i - 1].key }
+    @is_used_by(step.key, step.at, from) and @is_next(from, step.key, result.size - 1 - i)
+  }
+
   var node = @node_with(key, :waiting) else return []
   distances = tracing.distances_from(node, @links, @tracker)
   var chain = List<Mention<K, L>>()
-  for _ in 0..distances[node] {
+  length = distances[node]
+  spec start = node
+  for done in 0..length {
+    invariant chain.size == done and distances.get(node) == length - done
+    invariant paths.leads_to(@tracker.graph, start, node)
+    invariant @slots.key_at(node) == if done == 0 { key } else { chain[done - 1].key }
+    invariant every i, step in chain {
+      from = if i == 0 { key } else { chain[i - 1].key }
+      @is_used_by(step.key, step.at, from) and @is_next(from, step.key, length - 1 - i)
+    }
+
     step = @first_step(node, distances)
+    proof paths.path_goes_on(@tracker.graph, start, node, step.key)
     node = step.key
     chain.push(Mention { key: @slots.key_at(node), at: step.at })
   }
@@ -454,15 +500,52 @@ pub fn Table.why_waiting(self, key: K) -> List<Mention<K, L>> {
 
 // Returns the first step of a waiting node's chain, with a node in place of its key.
 fn Table.first_step(self, node: Size, distances: Map<Size, Size>) -> Mention<Size, L> {
+  proved require tracing.are_distances(distances, @tracker)
+    and distances.has(node)
+    and distances[node] > 0
+  claim never panics
+  claim result.key < @slots.size and distances.get(result.key) == distances[node] - 1
+  claim @tracker.graph[node].has(result.key)
+  claim @is_used_by(@slots.key_at(result.key), result.at, @slots.key_at(node))
+  claim @is_next(@slots.key_at(node), @slots.key_at(result.key), distances[node] - 1)
+
   choices = tracing.first_links(node, distances, @links)
+  proof keys_are_ordered<K>()
+  prove every next in @tracker.graph[node] {
+    if tracing.waits_within(@tracker, next, distances[node] - 1) {
+      any choice in choices { choice.to == next }
+    }
+  } by {
+    if @tracker.status(next) == :complete {
+      tracing.complete_nodes_never_wait(@tracker, next, distances[node] - 1)
+    }
+  }
+
   var best = choices[0]
-  for choice in choices {
+  for done, choice in choices {
+    invariant choices.has(best)
+    invariant every other in choices[..done] {
+      not @slots.key_at(other.to) < @slots.key_at(best.to)
+    }
+
     if choice.to != best.to and @slots.key_at(choice.to) < @slots.key_at(best.to) { best = choice }
   }
 
   times = choices.count(choice => choice.to == best.to)
-  uses = @slots.value_at(best.to).uses[best.use_count - times..best.use_count]
-  Mention { key: best.to, at: uses.map(use => use.at).sorted()[0] }
+  prove times == times_linked(@links.outgoing[node], best.to)
+  Mention { key: best.to, at: @first_place(best, times, proof_only(node)) }
+}
+
+// Returns the first place, as they sort, where a definition mentions what it links to.
+fn Table.first_place(self, link: Link, times: Size, node: ProofOnly<Size>) -> L {
+  proved require node < @slots.size and @links.outgoing[node].has(link)
+  proved require times == times_linked(@links.outgoing[node], link.to)
+  claim never panics
+  claim @is_used_by(@slots.key_at(link.to), result, @slots.key_at(node))
+
+  proof link_finds_its_uses(@links.outgoing, @slots, node, link)
+  uses = @slots.value_at(link.to).uses[link.use_count - times..link.use_count]
+  uses.map(use => use.at).sorted()[0]
 }
 
 // Returns a key's node, if it has one and has this status.
@@ -525,41 +608,152 @@ pub fn Table.finish(take self) -> Map<K, V> fails Unresolved<K, L> {
 
 // Returns the entries that are complete, those that are held back and the keys that are missing.
 pub fn Table.finish_partial(take self) -> Partial<K, V, L> {
+  claim never panics
+  claim terminates
+  claim identical(result.missing, (old self).missing())
+
+  // The map has just the complete entries, and nothing in it refers to a key outside it.
+  claim every key: K {
+    result.complete.has(key) == (old self).is_complete(key)
+      and (not result.complete.has(key) or identical(result.complete.get(key), (old self).get(key)))
+  }
+
+  claim every a: K {
+    every b: K {
+      if result.complete.has(a) and (old self).refers_to(a, b) { result.complete.has(b) }
+    }
+  }
+
+  // Every other definition is held back.
+  claim every held in result.held_back { (old self).is_held_back(held) }
+  claim every key: K {
+    if (old self).is_waiting(key) {
+      any held in result.held_back { held.key == key }
+    }
+  }
+
+  claim every j in 0..result.complete.size {
+    every i in 0..j { result.complete.key_at(i) < result.complete.key_at(j) }
+  }
+
+  claim every j in 0..result.held_back.size {
+    every i in 0..j { result.held_back[i].key < result.held_back[j].key }
+  }
+
+  spec table = self
   missing = @missing()
-  var routes = @routes(), complete = List<(K, V)>(), held_back = List<HeldBack<K, V, L>>()
+  routes = @routes()
+  var complete = List<(K, V)>(), held_back = List<HeldBack<K, V, L>>()
   for node, (key, slot) in take @slots.into_list() {
+    invariant complete.all_distinct(entry => entry.0) and held_back.all_distinct(held => held.key)
+    invariant every entry in complete {
+      table.is_before(entry.0, node)
+        and table.is_complete(entry.0)
+        and identical(some(entry.1), table.get(entry.0))
+    }
+
+    invariant every held in held_back {
+      table.is_before(held.key, node) and table.is_held_back(held)
+    }
+
+    invariant every n in 0..node {
+      table.tracker.status(n) != :complete
+        or any entry in complete { entry.0 == table.slots.key_at(n) }
+    }
+
+    invariant every n in 0..node {
+      table.tracker.status(n) != :waiting
+        or any held in held_back { held.key == table.slots.key_at(n) }
+    }
+
     Definition { value, at } = take slot.definition else continue
-    if routes[node].take() is some(Route { first_step: some(first_step), ends_at, .. }) {
+    if routes[node] is some(Route { first_step: some(first_step), ends_at, .. }) {
       held_back.push(HeldBack { key, value, at, first_step, ends_at })
     } else {
       complete.push((key, value))
     }
   }
 
-  complete.sort_with((a, b) => a.0 < b.0)
+  proof keys_are_ordered<K>()
   held_back.sort_with((a, b) => a.key < b.key)
-  Partial { complete: Map.of_pairs(complete), held_back, missing }
+  Partial { complete: sorted_map(complete), held_back, missing }
+}
+
+fn sorted_map<K: Key + Ordered + Copy + Owned, V: Owned>(take entries: List<(K, V)>) -> Map<K, V> {
+  proved require entries.all_distinct(entry => entry.0)
+  claim every entry in old entries { identical(result.get(entry.0), some(entry.1)) }
+  claim every key, _ in result {
+    any entry in old entries { entry.0 == key }
+  }
+
+  claim every j in 0..result.size {
+    every i in 0..j { result.key_at(i) < result.key_at(j) }
+  }
+
+  proof keys_are_ordered<K>()
+  entries.sort_with((a, b) => a.0 < b.0)
+  spec sorted = entries
+  prove every j in 0..sorted.size {
+    every i in 0..j { sorted[i].0 < sorted[j].0 }
+  }
+
+  var map = Map<K, V>()
+  for done, (key, value) in take entries {
+    invariant map.size == done
+    invariant every i in 0..done {
+      map.key_at(i) == sorted[i].0 and identical(map.value_at(i), sorted[i].1)
+    }
+
+    map[key] = value
+  }
+
+  map
 }
 
 // Returns each node's route, or none if it's complete. After its first step, a chain is the chain
 // of the node that it has reached. So they're worked out nearest first, and no chain is walked.
 fn Table.routes(self) -> List<Route<K, L>?> {
+  claim never panics
+  claim result.size == @slots.size
+  claim every node, route in result {
+    if route is some(found) { @is_route(node, found) } else { @tracker.status(node) == :complete }
+  }
+
   nodes = List<Size>.filled_by(@slots.size, node => node)
+  prove every node in nodes { node < @tracker.size() }
   undefined = nodes.filter(node => @tracker.status(node) == :undefined)
+  prove tracing.has_all_undefined(undefined, @tracker)
   distances = tracing.distances_to(undefined, @links, @tracker)
   var routes = List<Route<K, L>?>.filled(@slots.size, none)
-  for node, distance in distances {
+  for i in 0..distances.size {
+    invariant routes.size == @slots.size
+    invariant every j in 0..i { routes[distances.key_at(j)] is not none }
+    invariant every node, route in routes {
+      route is not some(found)
+        or (@is_route(node, found)
+          and @chain_ends_at(@slots.key_at(node), distances.get(node) else 0, found.ends_at.value))
+    }
+
+    node = distances.key_at(i)
     key = Frozen.of(copy @slots.key_at(node))
-    if distance == 0 {
+    if distances.value_at(i) == 0 {
       routes[node] = Route { key, first_step: none, ends_at: key }
     } else {
-      step = @first_step(node, distances)
-      next = routes[step.key] else panic("a nearer node has its route")
-      routes[node] = Route {
-        key,
-        first_step: Mention { key: next.key, at: step.at },
-        ends_at: next.ends_at,
+      Mention { key: next_node, at } = @first_step(node, distances)
+      next = routes[next_node] else panic("a nearer node has its route")
+      first_step = Mention { key: next.key, at }
+      proof {
+        paths.leads_to_mentions(@tracker.graph, node)
+        if @slots.position(next.ends_at.value) is some(end) {
+          paths.paths_join(@tracker.graph, node, next_node, end)
+        }
+
+        chain_begins(self, key.value, first_step, next.ends_at.value, paths.Steps {
+          count: distances[next_node],
+        })
       }
+
+      routes[node] = Route { key, first_step, ends_at: next.ends_at }
     }
   }
 
@@ -603,6 +797,64 @@ pub spec fn Table.leads_to(self, key: K, other: K) -> Bool {
 
 pub spec fn Table.is_complete(self, key: K) -> Bool {
   @slots.position(key) is some(node) and @tracker.status(node) == :complete
+}
+
+pub spec fn Table.is_waiting(self, key: K) -> Bool {
+  @get(key) is not none and not @is_complete(key)
+}
+
+// Whether this many references, or fewer, get from a key to one that's missing.
+pub spec fn Table.waits_within(self, key: K, steps: Int) -> Bool {
+  @slots.position(key) is some(node) and tracing.waits_within(@tracker, node, steps)
+}
+
+// Whether the definition of `by` asked for a key at this place.
+pub spec fn Table.is_used_by(self, key: K, at: L, by: K) -> Bool {
+  any use in @uses(key) {
+    identical(use.at, at) and use.by is some(user) and user.value == by
+  }
+}
+
+// Whether a shortest chain from `key` can go to `next`, with this many steps left, and can't go to
+// a key that sorts before that one.
+pub spec fn Table.is_next(self, key: K, next: K, left: Int) -> Bool {
+  opaque
+
+  @refers_to(key, next)
+    and @waits_within(next, left)
+    and not @waits_within(key, left)
+    and every other: K {
+      if @refers_to(key, other) and @waits_within(other, left) { not other < next }
+    }
+}
+
+// Whether taking this many such steps from a key gets to `end`.
+pub spec fn Table.chain_ends_at(self, key: K, steps: Int, end: K) -> Bool {
+  decreases max(steps, 0)
+
+  if steps <= 0 { return key == end }
+  any next, _ in @slots {
+    @is_next(key, next, steps - 1) and @chain_ends_at(next, steps - 1, end)
+  }
+}
+
+// Whether a key's chain begins with this step, and ends at this key.
+pub spec fn Table.has_chain(self, key: K, first: Mention<Frozen<K>, L>, end: K) -> Bool {
+  opaque
+
+  @is_used_by(first.key.value, first.at, key) and any left: paths.Steps {
+    @is_next(key, first.key.value, left.count) and @chain_ends_at(first.key.value, left.count, end)
+  }
+}
+
+// Whether all that's said of an entry that's held back is true.
+pub spec fn Table.is_held_back(self, held: HeldBack<K, V, L>) -> Bool {
+  @is_waiting(held.key)
+    and identical(@get(held.key), some(held.value))
+    and identical(@defined_at(held.key), some(held.at))
+    and @has_chain(held.key, held.first_step, held.ends_at.value)
+    and @is_missing(held.ends_at.value)
+    and @leads_to(held.key, held.ends_at.value)
 }
 
 // Whether each group has every key that its own keys lead to and that leads back.

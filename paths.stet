@@ -1,7 +1,7 @@
 // What claims mean by "leads to". A graph is a list of each node's mentions. None of this is
 // compiled.
 
-spec data Steps { count: Int }
+pub spec data Steps { count: Int }
 
 spec fn leads_within(graph: [List<Size>], from: Size, to: Size, steps: Int) -> Bool {
   decreases max(steps, 0)
@@ -85,6 +85,14 @@ pub proof fn paths_join(graph: [List<Size>], a: Size, b: Size, c: Size) {
   } by {
     steps_add_up(graph, a, b, c, first.count, second.count)
   }
+}
+
+pub proof fn path_goes_on(graph: [List<Size>], from: Size, node: Size, next: Size) {
+  require leads_to(graph, from, node) and node < graph.size and graph[node].has(next)
+  claim leads_to(graph, from, next)
+
+  leads_to_mentions(graph, node)
+  paths_join(graph, from, node, next)
 }
 
 proof fn path_lasts(graph: [List<Size>], larger: [List<Size>], from: Size, to: Size) {

@@ -69,6 +69,30 @@ pub fn first_definition_stands(before: Names, steps: [Step], key: Text) -> Bool 
     and table.uses(key).starts_with(before.uses(key))
 }
 
+// Whether a key has a chain exactly when it's waiting, and the questions agree on where that ends.
+pub fn questions_agree(table: Names, key: Text) -> Bool {
+  claim result
+
+  chain = table.why_waiting(key)
+  last = chain.last() else return table.status(key) != :waiting and table.waits_for(key).is_empty()
+  table.status(key) == :waiting
+    and table.waits_for(key).has(last.key)
+    and table.holds_back(last.key).has(key)
+}
+
+// Whether a partial finish gives back a definition once, and in the map only if it's complete.
+pub fn is_given_back_once(table: Names, key: Text) -> Bool {
+  claim result
+
+  partial = (copy table).finish_partial()
+  is_held = partial.held_back.any(held => held.key == key)
+  match table.status(key) {
+    :undefined => not partial.complete.has(key) and not is_held
+    :waiting => not partial.complete.has(key) and is_held
+    :complete => partial.complete.get(key) == table.get(key) and not is_held
+  }
+}
+
 // Whether a table takes a definition, with the types that are hardest on its claims. An importer
 // that has claims of its own proves the table's again for its types, and can't mend one that fails.
 // A float may not equal itself, and the prover needs help to see that lists are in a total order.
@@ -85,6 +109,12 @@ pub fn takes_lists_and_floats(
   table.use(key, at)
   if table.status(key) == :undefined or table.uses(key).is_empty() { return false }
   if table.get(key) is none or table.defined_at(key) is none { return false }
+  if table.waits_for(key).is_empty() != table.why_waiting(key).is_empty() { return false }
+  if not table.holds_back(key).is_empty() { return false }
+  if (copy table).finish_partial().complete.has(key) != (table.status(key) == :complete) {
+    return false
+  }
+
   values = table.finish() catch _ { return true }
   values.has(key)
 }

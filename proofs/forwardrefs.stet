@@ -79,6 +79,21 @@ spec fn find_their_uses<K: Key + Owned, V, L>(
   }
 }
 
+proof fn link_finds_its_uses<K: Key + Owned, V, L>(
+  outgoing: [List<Link>],
+  slots: Map<K, Slot<K, V, L>>,
+  node: Size,
+  link: Link,
+) {
+  require find_their_uses(outgoing, slots) and node < outgoing.size and outgoing[node].has(link)
+
+  spec times = times_linked(outgoing[node], link.to)
+  claim link.to < slots.size and 1 <= times <= link.use_count <= slots.value_at(link.to).uses.size
+  claim every i in link.use_count - times..link.use_count {
+    slots.value_at(link.to).uses[i].by is some(by) and by.value == slots.key_at(node)
+  }
+}
+
 // More keys and more uses don't change that.
 proof fn uses_last<K: Key + Owned, V, L>(
   outgoing: [List<Link>],
@@ -134,4 +149,33 @@ proof fn one_use_each<K: Key + Ordered + Copy + Owned, V: Owned, L: Ordered + Co
   if nodes.size > 0 {
     one_use_each(table, mentions[..nodes.size - 1], nodes[..nodes.size - 1], by, node)
   }
+}
+
+spec fn Table.is_before(self, key: K, node: Int) -> Bool {
+  @slots.position(key) is some(n) and n < node
+}
+
+spec fn Table.is_route(self, node: Size, route: Route<K, L>) -> Bool {
+  node < @slots.size
+    and route.key.value == @slots.key_at(node)
+    and @is_missing(route.ends_at.value)
+    and @leads_to(route.key.value, route.ends_at.value)
+    and if route.first_step is some(step) {
+      @tracker.status(node) == :waiting and @has_chain(route.key.value, step, route.ends_at.value)
+    } else {
+      @tracker.status(node) == :undefined
+    }
+}
+
+proof fn chain_begins<K: Key + Ordered + Copy + Owned, V: Owned, L: Ordered + Copy + Owned>(
+  table: Table<K, V, L>,
+  key: K,
+  first: Mention<Frozen<K>, L>,
+  end: K,
+  left: paths.Steps,
+) {
+  require table.is_used_by(first.key.value, first.at, key) and left.count >= 0
+  require table.is_next(key, first.key.value, left.count)
+    and table.chain_ends_at(first.key.value, left.count, end)
+  claim table.has_chain(key, first, end) and table.chain_ends_at(key, left.count + 1, end)
 }
