@@ -6,7 +6,7 @@
 
 pub module
 
-part proofs/forwardrefs
+part proofs/forwardrefs, proofs/same_answers
 
 import ./completion { Tracker }
 import ./links { Link, Links }

@@ -30,6 +30,77 @@ pub fn order_is_ignored(steps: [Step], reordered: [Step]) -> Bool {
   first_map.into_list() == second_map.into_list()
 }
 
+// Whether two orders of the same steps give the same answers to the three questions, apart from the
+// places in a chain.
+pub fn questions_ignore_order(steps: [Step], reordered: [Step], key: Text) -> Bool {
+  proved require is_permutation(steps, reordered) and defines_each_once(steps)
+  claim succeeds and result
+
+  first = table_after(steps)
+  second = table_after(reordered)
+  proof {
+    same_references(first, second, steps, reordered)
+    first.waits_as(second)
+  }
+
+  awaited = (first.waits_for(key), second.waits_for(key))
+  proof same_members_sorted(awaited.0, awaited.1, (a, b) => a < b)
+  held = (first.holds_back(key), second.holds_back(key))
+  proof same_members_sorted(held.0, held.1, (a, b) => a < b)
+  if awaited.0 != awaited.1 or held.0 != held.1 { return false }
+
+  (a, b) = (first.why_waiting(key), second.why_waiting(key))
+  proof if not a.is_empty() {
+    first.has_same_next(second, key, a[0].key, a.size - 1, b[0].key, b.size - 1)
+  }
+
+  if a.size != b.size { return false }
+  for i in 0..a.size {
+    invariant i == 0 or a[i - 1].key == b[i - 1].key
+
+    spec from = if i == 0 { key } else { a[i - 1].key }
+    proof first.has_same_next(second, from, a[i].key, a.size - 1 - i, b[i].key, a.size - 1 - i)
+    if a[i].key != b[i].key { return false }
+  }
+
+  true
+}
+
+// Whether they give the same partial finish, apart from the places of the first steps.
+pub fn partial_finish_ignores_order(steps: [Step], reordered: [Step]) -> Bool {
+  proved require is_permutation(steps, reordered) and defines_each_once(steps)
+  claim succeeds and result
+
+  first = table_after(steps)
+  second = table_after(reordered)
+  proof {
+    same_answers(first, second, steps, reordered)
+    same_references(first, second, steps, reordered)
+    first.waits_as(second)
+  }
+
+  missing = (first.missing(), second.missing())
+  proof same_members_sorted(missing.0, missing.1, (x, y) => x.key < y.key)
+  a = (copy first).finish_partial()
+  b = (copy second).finish_partial()
+  proof same_members_sorted(a.complete.keys(), b.complete.keys(), (x, y) => x < y)
+  if a.missing != b.missing or a.complete.entry_list() != b.complete.entry_list() { return false }
+
+  held = (a.held_back.map(entry => copy entry.key), b.held_back.map(entry => copy entry.key))
+  proof same_members_sorted(held.0, held.1, (x, y) => x < y)
+  if held.0 != held.1 { return false }
+  for i, x in a.held_back {
+    y = b.held_back[i]
+    proof first.holds_back_as(second, x, y)
+    if x.value != y.value or x.at != y.at { return false }
+    if x.first_step.key.value != y.first_step.key.value or x.ends_at.value != y.ends_at.value {
+      return false
+    }
+  }
+
+  true
+}
+
 // Whether any steps, even with refused definitions among them, announce a key once if they complete
 // it and otherwise never. If the table can then finish, its map has just the keys that were
 // announced.
@@ -121,11 +192,12 @@ pub fn takes_lists_and_floats(
 
 fn table_after(steps: [Step]) -> Names {
   proved require defines_each_once(steps)
-  claim succeeds and has_recorded(result, steps)
+  claim succeeds and has_recorded(result, steps) and has_linked(result, steps)
 
   var table = Names.new()
   for done, step in steps {
     invariant has_recorded(table, steps[..done])
+    invariant has_linked(table, steps[..done])
 
     proof if step is :define(definition) { is_first_definition(steps, done, definition.key) }
     _ = apply(edit table, step)
@@ -152,6 +224,18 @@ fn apply(edit table: Names, step: Step) -> List<List<Text>> fails Duplicate<Text
         or places(table, key).count_of(at)
           == places(old table, key).count_of(at) + times_asked(step, key, at)
     }
+  }
+
+  claim every a: Text {
+    every b: Text {
+      fails
+        or table.refers_to(a, b)
+          == if defines(step, a) { mentions(step, b) } else { (old table).refers_to(a, b) }
+    }
+  }
+
+  claim if succeeds and step is :define(definition) {
+    table.defined_at(definition.key) == definition.at
   }
 
   claim if fails { identical(table, old table) }
@@ -188,6 +272,10 @@ pub spec fn defines(step: Step, key: Text) -> Bool {
   step is :define(definition) and definition.key == key
 }
 
+spec fn mentions(step: Step, key: Text) -> Bool {
+  step is :define(definition) and definition.mentions.any(mention => mention.key == key)
+}
+
 // Otherwise the order would decide which definition is refused.
 pub spec fn defines_each_once(steps: [Step]) -> Bool {
   every key: Text { steps.count(step => defines(step, key)) <= 1 }
@@ -220,6 +308,26 @@ spec fn has_recorded(table: Names, steps: [Step]) -> Bool {
         places(table, key).count_of(at) == steps.sum(step => times_asked(step, key, at))
       }
     }
+}
+
+// Whether a table has just the references in some steps, and knows where each key was defined.
+spec fn has_linked(table: Names, steps: [Step]) -> Bool {
+  (every step in steps {
+    step is not :define(definition) or table.defined_at(definition.key) == definition.at
+  })
+    and every a: Text {
+      every b: Text {
+        table.refers_to(a, b) == any step in steps { defines(step, a) and mentions(step, b) }
+      }
+    }
+}
+
+proof fn same_references(a: Names, b: Names, steps: [Step], reordered: [Step]) {
+  require is_permutation(steps, reordered) and has_recorded(a, steps) and has_recorded(b, reordered)
+  require has_linked(a, steps) and has_linked(b, reordered)
+  claim a.has_same_references(b) and every key: Text { a.defined_at(key) == b.defined_at(key) }
+
+  same_answers(a, b, steps, reordered)
 }
 
 proof fn same_records(a: Names, b: Names, steps: [Step], reordered: [Step], key: Text) {

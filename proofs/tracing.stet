@@ -75,6 +75,23 @@ spec fn stops_at(search: Search, length: Size, tracker: Tracker) -> Bool {
     and every i in search.done..search.depths.size { search.depths.value_at(i) == length }
 }
 
+proof fn mention_is_found(
+  search: Search,
+  length: Size,
+  start: Size,
+  tracker: Tracker,
+  node: Size,
+  next: Size,
+) {
+  require goes_forward(search, start, tracker) and stops_at(search, length, tracker)
+  require search.depths.has(node) and search.depths[node] < length
+  require tracker.graph[node].has(next) and tracker.status(next) != :complete
+  claim search.depths.get(next) is some(depth) and depth <= search.depths[node] + 1
+
+  // The prover is slow to find these by itself.
+  prove search.graph[node].has(next) and search.depths.position(node) is some(i) and i < search.done
+}
+
 proof fn no_shortcut(
   search: Search,
   length: Size,
@@ -92,9 +109,7 @@ proof fn no_shortcut(
       and tracker.graph[node].first_where(next => waits_within(tracker, next, steps - 1))
         is some(next) {
     if tracker.status(next) == :complete { complete_nodes_never_wait(tracker, next, steps - 1) }
-    prove search.graph[node].has(next)
-    prove search.depths.position(node) is some(i) and i < search.done
-    prove search.depths.get(next) is some(depth) and depth <= search.depths[node] + 1
+    mention_is_found(search, length, start, tracker, node, next)
     no_shortcut(search, length, start, tracker, next, steps - 1)
   }
 }
@@ -117,6 +132,7 @@ proof fn chains_go_deeper(
     complete_nodes_never_wait(tracker, next, length - search.depths[node] - 1)
   }
 
+  mention_is_found(search, length, start, tracker, node, next)
   no_shortcut(search, length, start, tracker, next, length - search.depths[node] - 1)
 }
 
