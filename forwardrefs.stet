@@ -226,6 +226,7 @@ pub fn Table.define(
     }
   }
 
+  proof order_of_keys(self, announced, groups, tracker_before)
   proof cycles_of_keys(self, old self, announced, groups, tracker_before)
   announced
 }
@@ -457,6 +458,7 @@ pub fn Table.holds_back(self, key: K) -> List<K> {
     holders.has(n) == (@tracker.status(n) != :undefined and paths.leads_to(@tracker.graph, n, node))
   }
 
+  prove completion.has_no_repeats(holders)
   @sorted_keys(holders)
 }
 

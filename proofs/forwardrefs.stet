@@ -37,6 +37,24 @@ proof fn cycles_of_keys<K: Key + Ordered + Copy + Owned, V: Owned, L: Ordered + 
   }
 }
 
+// So is what it says of their order.
+proof fn order_of_keys<K: Key + Ordered + Copy + Owned, V: Owned, L: Ordered + Copy + Owned>(
+  table: Table<K, V, L>,
+  announced: [List<K>],
+  groups: [List<Size>],
+  tracker_before: Tracker,
+) {
+  require table.tracker.has_released(groups, tracker_before) and announced.size == groups.size
+  require every i, group in groups { table.are_keys_of(announced[i], group) }
+  claim every j, later in announced {
+    every earlier in announced[..j] {
+      every a in earlier {
+        every b in later { a != b and not table.refers_to(a, b) }
+      }
+    }
+  }
+}
+
 // Keys are in a total order, as a sort needs. For list keys, the prover only sees that when it's
 // asked this by itself.
 proof fn keys_are_ordered<K: Key + Ordered>() {
