@@ -283,7 +283,6 @@ fn link_all<K: Key + Owned, V, L>(
 
   for done, to in mentioned {
     invariant links.outgoing.size == slots.size
-    invariant links.latest == node or links.outgoing[node].is_empty()
     invariant every n, outgoing in links.outgoing {
       n == node or outgoing == (old links).outgoing[n]
     }

@@ -202,7 +202,6 @@ fn read_link(bytes: [u8], edit at: Int, before: Link, link: ProofOnly<Link>) -> 
   proved require appears_at(bytes, packed_link(link, before), at)
   claim result == link and at == old at + packed_link(link, before).size
 
-  proof parts_appear(bytes, at, link, before)
   to = read_number(bytes, edit at, before.to, proof_only(link.to))
   use_count = read_number(bytes, edit at, before.use_count, proof_only(link.use_count))
   earlier = read_number(bytes, edit at, before.earlier, proof_only(link.earlier))
@@ -213,7 +212,6 @@ fn read_number(bytes: [u8], edit at: Int, before: Size, number: ProofOnly<Size>)
   proved require appears_at(bytes, packed_number(number, before), at)
   claim result == number and at == old at + packed_number(number, before).size
 
-  proof leb128.reads_back(bytes[at..], leb128.zigzag(number - before))
   before + leb128.from_zigzag(leb128.read(bytes, edit at) else panic("a link was written here"))
 }
 

@@ -56,8 +56,6 @@ pub fn questions_ignore_order(steps: [Step], reordered: [Step], key: Text) -> Bo
 
   if a.size != b.size { return false }
   for i in 0..a.size {
-    invariant i == 0 or a[i - 1].key == b[i - 1].key
-
     spec from = if i == 0 { key } else { a[i - 1].key }
     proof first.has_same_next(second, from, a[i].key, a.size - 1 - i, b[i].key, a.size - 1 - i)
     if a[i].key != b[i].key { return false }

@@ -52,7 +52,6 @@ internal fn distances_to(undefined: [Size], links: Links, tracker: Tracker) -> M
   var search = Search.new(undefined, links.incoming), unpacked = Unpacked.new()
   for pass in 0..tracker.size() {
     invariant search.done == pass and search.graph == links.incoming and search.starts == undefined
-    invariant unpacked.is_from(links)
 
     node = search.next() else break
     search.follow(links.sources(node, edit unpacked))
@@ -212,12 +211,5 @@ pub proof fn complete_nodes_never_wait(tracker: Tracker, node: Size, steps: Int)
 pub proof fn undefined_leads_nowhere(tracker: Tracker, end: Size) {
   claim every node in 0..tracker.size() {
     if tracker.status(node) == :undefined and leads_to(tracker.graph, node, end) { node == end }
-  } by {
-    paths.paths_stay_inside(
-      tracker.graph,
-      range_list(0, tracker.size()).map(n => n == node),
-      node,
-      end,
-    )
   }
 }

@@ -149,24 +149,6 @@ proof fn mentions_are_last<K: Key + Ordered + Copy + Owned, V: Owned, L: Ordered
   require identical(table.uses(key), before.uses(key) + uses_among(mentions, key, by))
 
   claim ends_with_uses_by(table.slots.value_at(node).uses, nodes.count_of(node), by)
-
-  one_use_each(table, mentions, nodes, by, node)
-}
-
-proof fn one_use_each<K: Key + Ordered + Copy + Owned, V: Owned, L: Ordered + Copy + Owned>(
-  table: Table<K, V, L>,
-  mentions: [Mention<K, L>],
-  nodes: [Size],
-  by: K,
-  node: Size,
-) {
-  require node < table.slots.size and table.has_nodes(mentions, nodes)
-  decreases nodes.size
-  claim uses_among(mentions, table.slots.key_at(node), by).size == nodes.count_of(node)
-
-  if nodes.size > 0 {
-    one_use_each(table, mentions[..nodes.size - 1], nodes[..nodes.size - 1], by, node)
-  }
 }
 
 spec fn Table.is_before(self, key: K, node: Int) -> Bool {

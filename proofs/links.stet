@@ -31,26 +31,6 @@ spec fn packed(source: Size, links: [Link]) -> [u8] {
   packed(source, rest) + packed_link(last, last_of(source, rest))
 }
 
-proof fn parts_appear(bytes: [u8], at: Int, link: Link, before: Link) {
-  require appears_at(bytes, packed_link(link, before), at)
-
-  spec to = packed_number(link.to, before.to)
-  spec use_count = packed_number(link.use_count, before.use_count)
-  spec earlier = packed_number(link.earlier, before.earlier)
-  claim appears_at(bytes, to, at)
-  claim appears_at(bytes, use_count, at + to.size)
-  claim appears_at(bytes, earlier, at + to.size + use_count.size)
-  claim packed_link(link, before).size == to.size + use_count.size + earlier.size
-
-  halves_appear(bytes, at, to + use_count, earlier)
-  halves_appear(bytes, at, to, use_count)
-}
-
-proof fn halves_appear(bytes: [u8], at: Int, first: [u8], second: [u8]) {
-  require appears_at(bytes, first + second, at)
-  claim appears_at(bytes, first, at) and appears_at(bytes, second, at + first.size)
-}
-
 proof fn link_is_packed(bytes: [u8], start: Int, source: Size, links: [Link], i: Int) {
   require appears_at(bytes, packed(source, links), start) and 0 <= i < links.size
   decreases links.size
@@ -60,11 +40,5 @@ proof fn link_is_packed(bytes: [u8], start: Int, source: Size, links: [Link], i:
   claim packed(source, links[..i + 1]).size == packed(source, links[..i]).size + link.size
 
   rest = links[..links.size - 1]
-  halves_appear(
-    bytes,
-    start,
-    packed(source, rest),
-    packed_link(links[rest.size], last_of(source, rest)),
-  )
   if i < rest.size { link_is_packed(bytes, start, source, rest, i) }
 }

@@ -17,6 +17,7 @@ internal proof fn Table.waits_as(self, other: Table<K, V, L>) {
   claim every a: K {
     every b: K { @leads_to(a, b) == other.leads_to(a, b) }
   } by {
+    // A path in either table is a path in the other.
     if @leads_to(a, b) { @shares_path(other, a, b) }
     if other.leads_to(a, b) { other.shares_path(self, a, b) }
   }

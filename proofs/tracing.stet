@@ -311,7 +311,5 @@ proof fn finds_all_distances(search: Search, tracker: Tracker) {
     every next in tracker.graph[node] {
       if waits_within(tracker, next, depth - 1) { search.depths.get(next) == depth - 1 }
     }
-  } by {
-    is_found_within(search, tracker, next, depth - 1)
   }
 }
