@@ -14,7 +14,7 @@ cd "$scratch/importer"
 stet add "$package" scope/forwardrefs
 
 cat > src/main.stet <<'END'
-import scope/forwardrefs { Table }
+import scope/forwardrefs { Mention, Table }
 
 fn imports_one(path: List<Text>, seconds: F64) -> Bool {
   claim never panics
@@ -26,7 +26,23 @@ fn imports_one(path: List<Text>, seconds: F64) -> Bool {
   table.finish().has(path)
 }
 
-fn main() { Console.print("{imports_one(["farm", "hen"], 0.5)}") }
+fn keeps_one(path: List<Text>, seconds: F64, mentions: [Mention<List<Text>, F64>]) -> Bool {
+  claim never panics
+  claim succeeds and result
+
+  var table = Table<List<Text>, Text, F64>.new()
+  _ = table.define(path, "a bird", seconds, mentions)
+  is_whole = table.why_waiting(path).is_empty()
+  if table.waits_for(path).is_empty() != is_whole { return false }
+  if not table.holds_back(path).is_empty() { return false }
+  table.finish_partial().complete.has(path) == is_whole
+}
+
+fn main() {
+  hen: List<Text> = ["farm", "hen"]
+  egg = Mention<List<Text>, F64> { key: ["farm", "egg"], at: 1.5 }
+  Console.print("{imports_one(hen, 0.5) and keeps_one(hen, 0.5, [egg])}")
+}
 END
 
 stet release
