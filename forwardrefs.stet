@@ -220,14 +220,15 @@ pub fn Table.define(
   groups = @tracker.define(node, mentioned)
   announced = groups.map(group => @sorted_keys(group))
   prove every i, group in groups { @are_keys_of(announced[i], group) }
-  prove every n in 0..@slots.size {
-    if @tracker.status(n) == :complete and not (old self).is_complete(@slots.key_at(n)) {
-      any group in announced { group.has(@slots.key_at(n)) }
-    }
+
+  // These are lemmas so that they're quick to prove again, for whatever types an importer has.
+  proof {
+    references_of_keys(self, old self, node)
+    released_keys(self, old self, announced, groups, tracker_before)
+    order_of_keys(self, announced, groups, tracker_before)
+    cycles_of_keys(self, old self, announced, groups, tracker_before)
   }
 
-  proof order_of_keys(self, announced, groups, tracker_before)
-  proof cycles_of_keys(self, old self, announced, groups, tracker_before)
   announced
 }
 

@@ -55,6 +55,50 @@ proof fn order_of_keys<K: Key + Ordered + Copy + Owned, V: Owned, L: Ordered + C
   }
 }
 
+// So is what it says of which nodes it has released.
+proof fn released_keys<K: Key + Ordered + Copy + Owned, V: Owned, L: Ordered + Copy + Owned>(
+  table: Table<K, V, L>,
+  before: Table<K, V, L>,
+  announced: [List<K>],
+  groups: [List<Size>],
+  tracker_before: Tracker,
+) {
+  require table.tracker.has_released(groups, tracker_before) and announced.size == groups.size
+  require every i, group in groups { table.are_keys_of(announced[i], group) }
+  require every n in 0..table.slots.size {
+    (tracker_before.status(n) == :complete) == before.is_complete(table.slots.key_at(n))
+  }
+
+  claim every key: K {
+    announced.any(group => group.has(key))
+      == (table.is_complete(key) and not before.is_complete(key))
+  }
+}
+
+// If only one node's mentions have changed, only its key's references have.
+proof fn references_of_keys<K: Key + Ordered + Copy + Owned, V: Owned, L: Ordered + Copy + Owned>(
+  table: Table<K, V, L>,
+  before: Table<K, V, L>,
+  node: Size,
+) {
+  require node < table.slots.size and before.slots.size <= table.slots.size
+  require every n in 0..before.slots.size { table.slots.key_at(n) == before.slots.key_at(n) }
+  require every n, mentions in table.tracker.graph {
+    n == node
+      or if n < before.slots.size {
+        mentions == before.tracker.graph[n]
+      } else {
+        mentions.is_empty()
+      }
+  }
+
+  claim every a: K {
+    every b: K {
+      a == table.slots.key_at(node) or table.refers_to(a, b) == before.refers_to(a, b)
+    }
+  }
+}
+
 // Keys are in a total order, as a sort needs. For list keys, the prover only sees that when it's
 // asked this by itself.
 proof fn keys_are_ordered<K: Key + Ordered>() {

@@ -38,10 +38,20 @@ fn keeps_one(path: List<Text>, seconds: F64, mentions: [Mention<List<Text>, F64>
   table.finish_partial().complete.has(path) == is_whole
 }
 
+// The proof of `define` once ran out of steps for these types.
+fn imports_a_map() -> Bool {
+  claim never panics
+  claim succeeds and result
+
+  var table = Table<u8, Map<Text, F64>, List<F64>>.new()
+  _ = table.define(1, Map(), [0.5]) catch _ { return false }
+  table.get(1) is not none
+}
+
 fn main() {
   hen: List<Text> = ["farm", "hen"]
   egg = Mention<List<Text>, F64> { key: ["farm", "egg"], at: 1.5 }
-  Console.print("{imports_one(hen, 0.5) and keeps_one(hen, 0.5, [egg])}")
+  Console.print("{imports_one(hen, 0.5) and keeps_one(hen, 0.5, [egg]) and imports_a_map()}")
 }
 END
 
