@@ -75,7 +75,7 @@ The table doesn't look inside a value, so pass every key that it refers to as a 
 
 The map, the missing keys and their places are all sorted, so keys and locations need `<`. Text, numbers and tuples such as `(file, line)` have it, and so does a record that says `is Ordered`. A value can be of any type that owns its data, even one that can't be copied.
 
-Recording n keys and uses takes O(n log n) time in all, whatever their order, and nothing is recursive. Memory is in proportion to the bytes that you pass in. A million integer keys took under a second as a chain or a ring, and about four seconds with three random mentions each, in about 420 MB. With URLs for keys and `(file, line)` for locations, the last took under six seconds and 800 MB. `missing()` looks at every key, so don't call it after each definition.
+Recording n keys and uses takes O(n log n) time in all, whatever their order, and nothing is recursive. Memory is in proportion to the bytes that you pass in. A million integer keys took under a second as a chain or a ring, and about four seconds with three random mentions each, in about 460 MB. With URLs for keys and `(file, line)` for locations, the last took under six seconds and 800 MB. `missing()` looks at every key, so don't call it after each definition.
 
 `waits_for`, `holds_back` and `why_waiting` change nothing, and you can ask them at any time. Their time depends on the waiting entries that they pass through and those entries' mentions, and not on the size of the table. `why_waiting` looks no deeper than its chain is long. Asking about every entry of one long chain still takes quadratic time, but a partial finish covers them all in O(n log n).
 
@@ -86,7 +86,10 @@ Recording n keys and uses takes O(n log n) time in all, whatever their order, an
 - Entries that lead to each other are always announced in one group, and a group has no others. All else that a group leads to was announced before it, in an earlier group or by an earlier call.
 - Every use is recorded, with its place and the definition that it's in.
 - `finish` fails exactly when a key is missing, and then lists just the missing keys, each with every place that asked for it. Otherwise its map has just the definitions, and every one of them has been announced.
-- If no key is defined twice, any order of the same uses and definitions finishes with the same map or the same missing keys, in the same order (proved.stet).
+- `waits_for` lists just the missing keys that a waiting entry leads to, and `holds_back` just the defined entries that lead to an undefined key, sorted and once each.
+- An entry has a chain exactly when it's waiting. Each step is a mention in the definition before it, with one of the places that it gave. The chain ends at a key that's missing now, no chain is shorter, and of those as short it has the keys that sort first.
+- A partial finish gives back every definition once, with its value: in the map if it's complete, and otherwise as held back, with where it was defined, its chain's first step and the key that its chain ends at. Nothing in the map mentions a key outside it. Both are sorted, and the missing keys are those of `missing()`.
+- If no key is defined twice, any order of the same uses and definitions finishes with the same map or the same missing keys, in the same order. It also gives the same answers to the three questions and the same partial finish, apart from the places in chains' steps, which are only tested (proved.stet).
 - Every call of the table's functions ends, and none panics, as long as memory lasts.
 
 The proofs stop here:
@@ -96,12 +99,14 @@ The proofs stop here:
 
 `stet add` counts some guards and calls of `panic`. Those are checks on the package's own indexes and state, which stay in at run time. For the types above, it's proved that none of them fails.
 
-Even so, a program that says `must not panic` can't call the table, since that line counts those checks. Write `must only panic explicitly`, or put `claim never panics` on your own functions. If your claims rely on the table's, your first release proves the table's again for your types, which takes about a minute.
+Even so, a program that says `must not panic` can't call the table, since that line counts those checks. Write `must only panic explicitly`, or put `claim never panics` on your own functions. If your claims rely on the table's, your first release proves the table's again for your types, which takes a minute or two.
 
 ## What's only tested
 - The O(n log n) time. test/large.stet defines eight awkward shapes, and a table with half its keys missing, in four orders: a million keys in ascending order, and 250,000 in each of the others. It fails if a key costs 40 times what it does in a table of 500, which catches quadratic time but not an extra factor of log n.
+- Which place a step gives, when a definition mentions the next key more than once.
+- The time of the questions and the partial finish, in the same way. test/large_waiting.stet has a chain of a million entries, 500,000 small faults, and tables where a question's short answer is next to a lot that it needn't look at. It also checks that a missing key's long name adds little to a partial finish's memory.
 - That memory is in proportion to what's passed in. tests/memory.tests mixes long and short keys, values and locations, under a memory limit.
 - That a program with other types can be released, and gets the right answers. test/importer.sh tries list and record keys, float and uncopyable values, and float and tuple locations, in a program that says `must terminate`. slow/importer_claims.sh tries one that has claims of its own.
 - The wording of the two failures' messages.
 
-The tests also compare the table with plain models, on every graph of four keys and on generated histories.
+The tests also compare the table with plain models, on every graph of four keys and on generated histories. They compare the three questions and the partial finish on those histories, and on random graphs of up to 30 keys.
