@@ -219,6 +219,8 @@ pub fn Table.define(
   spec tracker_before = @tracker
   groups = @tracker.define(node, mentioned)
   announced = groups.map(group => @sorted_keys(group))
+
+  // This is what carries each of the tracker's claims over from nodes to keys.
   prove every i, group in groups { @are_keys_of(announced[i], group) }
 
   // These are lemmas so that they're quick to prove again, for whatever types an importer has.
