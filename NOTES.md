@@ -1,12 +1,12 @@
 # Notes
 
 ## Open questions about the spec
-None.
+- **What should adding a table do if both tables define a key?** The ticket doesn't say. For now the whole call is refused: it reports each such key with both locations, and changes neither table (rule 1). The other choice is to refuse only those definitions and add the rest. But the second table may already have announced an entry that relies on its own definition, and with the first table's in its place that entry could be waiting again, which would break rules 2, 3 and 6.
 
 ## Rules that must always hold
-1. A key is defined at most once. A second attempt reports both locations and changes nothing.
+1. A key is defined at most once. A second attempt reports both locations and changes nothing. That includes adding a table that defines it too.
 2. No entry is announced while it, or anything that it leads to, is undefined.
-3. Each entry is announced exactly once, by the definition that completes it.
+3. Each entry is announced exactly once, by the definition or the addition of a table that completes it. One that either table had already announced isn't announced again when they're put together.
 4. Entries that refer to each other are announced together, and after everything else that they lead to.
 5. The ordinary finish gives every definition if nothing is missing. Otherwise it gives exactly the missing keys, each with every place that asked for it.
 6. A partial finish gives back every definition exactly once: in the map if it was announced, and otherwise as held back. Nothing in that map mentions a key outside it.
@@ -15,6 +15,8 @@ None.
 9. Every call ends without a panic. Recording n keys and uses, and either finish, take O(n log n) time in any order. Memory is in proportion to the bytes that are passed in.
 10. A question changes nothing. Its time depends on the waiting entries that it passes through and their mentions, and not on the size of the table.
 11. An importer can release a program with any types that the table accepts, unless it says `must not panic`. It only proves the package again if its own proofs rely on the table's claims.
+12. Once a table has been added, the missing keys, the three questions and both finishes answer just as if one table had been given all the same uses and definitions. Among a key's uses, the first table's stay first.
+13. Adding a table costs about what it would to record its uses and definitions straight into the first, however large the first is.
 
 ## Other rules
 - A second definition is refused even if it has the same value and location as the first. Its mentions aren't recorded, and it stops neither finish. So the order of definitions only stops mattering when each key has one.
