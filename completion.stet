@@ -175,6 +175,14 @@ internal fn Tracker.define(edit self, node: Size, take mentions: List<Size>) -> 
   claim every group in result { @is_one_cycle(group) }
   claim @has_released_whole_cycles(result, old self)
 
+  @start_waiting(node, mentions)
+  released = @settle([node])
+  proof cycles_are_released_whole(self, released, old self)
+  released
+}
+
+// Defines a node, and leaves it as a root, in a group of its own.
+inline fn Tracker.start_waiting(edit self, node: Size, take mentions: List<Size>) {
   @nodes[node].status = :waiting
   @graph = proof_only(@graph.with_item_at(node, mentions))
   proof {
@@ -184,16 +192,23 @@ internal fn Tracker.define(edit self, node: Size, take mentions: List<Size>) -> 
 
   @heads = proof_only(@heads.with_item_at(node, node))
   @groups[node] = Group { members: [node], pending: mentions }
+}
 
-  // These are the roots of the forest that are defined, and so have to wait or be released.
-  var roots: List<Size> = [node], released = List<List<Size>>()
-  spec start = self
+// Takes the roots of the forest that are defined, and so have to wait or be released. It returns
+// the groups that this completes, each after those that it leads to.
+internal inline fn Tracker.settle(edit self, take roots: List<Size>) -> List<List<Size>> {
+  proved require @are_the_roots(roots) and @has_woken_all_but([])
+  claim @has_same_graph(old self) and @is_settled()
+  claim @has_released(result, old self)
+  claim every group in result { @is_one_cycle(group) }
+
+  var released = List<List<Size>>()
 
   // Each pass completes at least one node.
   for pass in 0..@nodes.size {
     // The list has every group that isn't waiting on anything, so none is left behind.
     invariant @are_the_roots(roots) and @has_woken_all_but([])
-    invariant @has_released(released, start)
+    invariant @has_released(released, old self)
     invariant pass + @waiting_count() <= @size()
 
     spec before = self
@@ -204,7 +219,6 @@ internal fn Tracker.define(edit self, node: Size, take mentions: List<Size>) -> 
     released.push(members)
   }
 
-  proof cycles_are_released_whole(self, released, old self)
   released
 }
 
