@@ -181,6 +181,36 @@ internal fn Tracker.define(edit self, node: Size, take mentions: List<Size>) -> 
   released
 }
 
+// Defines the nodes that another tracker has defined, and returns the roots that are left to
+// settle. Its node n is `nodes[n]` here, and `pending[n]` has the mentions that may still hold that
+// back.
+//
+// What it has completed is just marked as complete, so that it isn't released a second time.
+internal fn Tracker.adopt(
+  edit self,
+  other: Tracker,
+  nodes: [Size],
+  take pending: List<List<Size>>,
+) -> List<Size> {
+  var roots = List<Size>()
+  for n, mentions in take pending {
+    node = nodes[n]
+    match other.status(n) {
+      :undefined => {}
+      :waiting => {
+        @start_waiting(node, mentions)
+        roots.push(node)
+      }
+      :complete => {
+        @nodes[node].status = :complete
+        @wake_waiters([node], edit roots)
+      }
+    }
+  }
+
+  roots
+}
+
 // Defines a node, and leaves it as a root, in a group of its own.
 inline fn Tracker.start_waiting(edit self, node: Size, take mentions: List<Size>) {
   @nodes[node].status = :waiting

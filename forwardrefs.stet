@@ -30,6 +30,13 @@ Duplicate<K: Shown, L: Shown> is Shown {
   fn text(self) -> Text { "{@key} is defined at {@first}, and again at {@second}" }
 }
 
+// Why one table couldn't be added to another: the keys that both define, sorted.
+pub data Conflict<K, L> { duplicates: List<Duplicate<K, L>> }
+
+Conflict<K: Shown, L: Shown> is Shown {
+  fn text(self) -> Text { @duplicates.map(duplicate => "{duplicate}").join("; ") }
+}
+
 // A key that was asked for but isn't defined, with every place that asked for it.
 pub data Missing<K, L> { key: K, places: List<L> }
 
@@ -69,6 +76,10 @@ type Route<K: Owned, L> { key: Frozen<K>, first_step: Mention<Frozen<K>, L>?, en
 
 type Definition<V, L> { value: V, at: L }
 type Slot<K: Owned, V, L> { definition: Definition<V, L>? = none, uses: List<Use<K, L>> = [] }
+
+// Where another table's slots have gone. Its node n is `nodes[n]` here, and that node's uses come
+// after `earlier_uses[n]` of this table's own.
+type Moved { nodes: List<Size> = [], earlier_uses: List<Size> = [] }
 
 // Maps keys of type K to values of type V. L is whatever stands for a location, such as a line
 // number or a (file, line) pair.
@@ -327,6 +338,74 @@ fn Table.record(edit self, key: K, take use: Use<K, L>) -> Size {
   @slots.value_at(node).uses.push(use)
   proof uses_last(old @links.outgoing, old @slots, @links.outgoing, @slots)
   node
+}
+
+// Moves another table's definitions and uses into this one, and leaves that table empty. If both
+// define a key, it fails and changes neither.
+//
+// It returns the keys of the entries that have just become complete, as `define` does. Those that
+// the other table had already announced aren't among them.
+pub fn Table.add_table(edit self, edit other: Table<K, V, L>) -> List<List<K>>
+    fails Conflict<K, L> {
+  duplicates = @duplicates_in(other)
+  if not duplicates.is_empty() { fail Conflict { duplicates } }
+
+  Table { slots, tracker, links } = replace(edit other, Table.new())
+  moved = move_slots(edit @slots, slots)
+  @tracker.grow_to(@slots.size)
+  @links.grow_to(@slots.size)
+
+  // The links stand in for the mentions. Finding those by each use's `by` would hash a definition's
+  // key once for each of its mentions, and it may be long and they may be many.
+  pending = move_links(edit @links, links, moved)
+  roots = @tracker.adopt(tracker, moved.nodes, pending)
+  @tracker.settle(roots).map(group => @sorted_keys(group))
+}
+
+// Returns the keys that another table defines again, sorted. It only looks at that table's keys.
+fn Table.duplicates_in(self, other: Table<K, V, L>) -> List<Duplicate<K, L>> {
+  var duplicates = List<Duplicate<K, L>>()
+  for key, slot in other.slots {
+    if slot.definition is some(second) and @defined_at(key) is some(first) {
+      duplicates.push(Duplicate { key, first, second: second.at })
+    }
+  }
+
+  duplicates.sort_with((a, b) => a.key < b.key)
+  duplicates
+}
+
+fn move_slots<K: Key + Copy + Owned, V: Owned, L: Owned>(
+  edit slots: Map<K, Slot<K, V, L>>,
+  take others: Map<K, Slot<K, V, L>>,
+) -> Moved {
+  var moved = Moved {}
+  for (key, other) in take others.into_list() {
+    Slot { definition, uses } = take other
+    node = slots.position_or_insert(key, Slot {})
+    edit slot = slots.value_at(node)
+    moved.nodes.push(node)
+    moved.earlier_uses.push(slot.uses.size)
+    slot.uses.append(uses)
+    if definition is not none { slot.definition = definition }
+  }
+
+  moved
+}
+
+// Renumbers another table's links and adds them. It returns the nodes that each node's links go to.
+fn move_links(edit links: Links, others: Links, moved: Moved) -> List<List<Size>> {
+  var targets = List<List<Size>>()
+  for n, node in moved.nodes {
+    outgoing = others.from(n)
+    for link in outgoing {
+      links.add(node, moved.nodes[link.to], moved.earlier_uses[link.to] + link.use_count)
+    }
+
+    targets.push(outgoing.map(link => moved.nodes[link.to]))
+  }
+
+  targets
 }
 
 fn Table.sorted_keys(self, nodes: [Size]) -> List<K> {

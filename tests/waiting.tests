@@ -1,33 +1,11 @@
 // Examples of why entries wait. A place is a number, and "b@3" is a mention of b at place 3.
-import forwardrefs { Mention, Partial, Table }
-
-type Names = Table<Text, Text, Int>
-
-fn mentions(text: Str) -> List<Mention<Text, Int>> {
-  text.words().map(word => {
-    (key, at) = word.cut('@')
-    Mention { key: Text(key), at: at?.to_int() else panic("a mention has no place") }
-  })
-}
-
-fn define(edit table: Names, key: Str, at: Int, mentioned: Str = "") -> ignorable List<List<Text>> {
-  table.define(key, "the {key}", at, mentions(mentioned))
-}
+import forwardrefs { Table }
+import ./examples { Names, define, lines, mentions }
 
 fn expect_no_answers(table: Names, key: Str) {
   expect table.waits_for(key).is_empty()
   expect table.holds_back(key).is_empty()
   expect table.why_waiting(key).is_empty()
-}
-
-// Describes each part of a partial finish on a line of its own.
-fn lines(partial: Partial<Text, Text, Int>) -> List<Text> {
-  partial.complete.map((key, value) => "{key}: {value}")
-    + partial.held_back.map(held => {
-      step = "{held.first_step.key.value}@{held.first_step.at}"
-      "{held.key}@{held.at}: {held.value}, by {step} to {held.ends_at.value}"
-    })
-    + partial.missing.map(missing => "no {missing.key} at {missing.places}")
 }
 
 fn farm<V: Owned>(value_of: fn(Str) -> V) -> Table<Text, V, Int> {
