@@ -1,6 +1,6 @@
 // Runs generated histories through the public interface, and compares it with a plain log of what
 // was accepted.
-import forwardrefs { Duplicate, HeldBack, Mention, Missing, Table, Use }
+import forwardrefs { Conflict, Duplicate, HeldBack, Mention, Missing, Table, Use }
 import random
 
 // With so few keys and lines, steps often share them.
@@ -116,39 +116,84 @@ fn History.held_back(self) -> List<HeldBack<Int, u8, Int>> {
 
 fn all_names() -> List<Int> { [0, 1, 2, 3, 4, 5] }
 
+// A table, with the steps that it has accepted and the keys that it has announced.
+type Logged { table: Names = Names.new(), history: History = History {}, announced: List<Int> = [] }
+
+fn Logged.apply(edit self, step: Step) {
+  if step is :define(second) and @history.definition(second.key) is some(first) {
+    duplicate = Duplicate<Int, Int> { key: second.key, first: first.at, second: second.at }
+    expect apply(edit @table, step) fails duplicate
+  } else {
+    for group in apply(edit @table, step) { @announced.extend(group) }
+    @history.steps.push(step)
+  }
+}
+
+// The model takes the other table's steps after its own, as if there had only been one table.
+fn Logged.add_table(edit self, edit other: Logged) {
+  duplicates = all_names().filter_map(key => {
+    (first, second) = (try @history.definition(key), try other.history.definition(key))
+    Duplicate<Int, Int> { key, first: first.at, second: second.at }
+  })
+
+  if not duplicates.is_empty() {
+    expect @table.add_table(edit other.table) fails Conflict { duplicates }
+  } else {
+    @announced.append(replace(edit other.announced, []))
+    for group in @table.add_table(edit other.table) { @announced.extend(group) }
+    @history.steps.append(replace(edit other.history.steps, []))
+  }
+}
+
+fn Logged.expect_agreement(self) {
+  Logged { table, history, announced } = self
+  expect announced.sorted() == history.complete_keys()
+
+  var missing = List<Missing<Int, Int>>(), values = List<(Int, u8)>()
+  for key in all_names() {
+    uses = history.uses(key)
+    expect table.uses(key) == uses
+    expect (table.status(key) == :complete) == announced.has(key)
+    expect table.waits_for(key) == history.waits_for(key)
+    expect table.holds_back(key) == history.holds_back(key)
+    expect table.why_waiting(key) == history.why_waiting(key)
+    if history.definition(key) is some(definition) {
+      values.push((key, definition.value))
+    } else if not uses.is_empty() {
+      missing.push(Missing { key, places: uses.map(use => use.at).sorted() })
+    }
+  }
+
+  expect outcome(table) == if missing.is_empty() { :map(values) } else { :missing(missing) }
+
+  partial = (copy table).finish_partial()
+  expect partial.held_back == history.held_back() and partial.missing == missing
+  expect partial.complete.into_list() == values.filter(((key, _)) => announced.has(key))
+}
+
 test "every answer follows from the steps that were accepted" (steps: List<Step>) {
-  var table = Names.new(), history = History {}, announced = List<Int>()
+  var logged = Logged {}
   for step in steps {
-    if step is :define(second) and history.definition(second.key) is some(first) {
-      duplicate = Duplicate<Int, Int> { key: second.key, first: first.at, second: second.at }
-      expect apply(edit table, step) fails duplicate
-    } else {
-      for group in apply(edit table, step) { announced.extend(group) }
-      history.steps.push(step)
+    logged.apply(step)
+    logged.expect_agreement()
+  }
+}
+
+type TableIndex = Int where 0 <= it <= 2
+type Action = step(Step) | add_next | add_previous
+
+test "tables that are added to each other answer as one would" (
+  actions: List<(TableIndex, Action)>,
+) {
+  var tables = List.filled(3, Logged {})
+  for (index, action) in actions {
+    match action {
+      :step(step) => tables[index].apply(step)
+      :add_next => tables.edit_two(index, (index + 1) % 3, (a, b) => a.add_table(edit b))
+      :add_previous => tables.edit_two(index, (index + 2) % 3, (a, b) => a.add_table(edit b))
     }
 
-    expect announced.sorted() == history.complete_keys()
-
-    var missing = List<Missing<Int, Int>>(), values = List<(Int, u8)>()
-    for key in all_names() {
-      uses = history.uses(key)
-      expect table.uses(key) == uses
-      expect (table.status(key) == :complete) == announced.has(key)
-      expect table.waits_for(key) == history.waits_for(key)
-      expect table.holds_back(key) == history.holds_back(key)
-      expect table.why_waiting(key) == history.why_waiting(key)
-      if history.definition(key) is some(definition) {
-        values.push((key, definition.value))
-      } else if not uses.is_empty() {
-        missing.push(Missing { key, places: uses.map(use => use.at).sorted() })
-      }
-    }
-
-    expect outcome(table) == if missing.is_empty() { :map(values) } else { :missing(missing) }
-
-    partial = (copy table).finish_partial()
-    expect partial.held_back == history.held_back() and partial.missing == missing
-    expect partial.complete.into_list() == values.filter(((key, _)) => announced.has(key))
+    for logged in tables { logged.expect_agreement() }
   }
 }
 
