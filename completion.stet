@@ -192,8 +192,33 @@ internal fn Tracker.adopt(
   nodes: [Size],
   take pending: List<List<Size>>,
 ) -> List<Size> {
+  proved require @is_settled() and has_no_repeats(nodes) and @has_room_for(other, nodes)
+  proved require are_pending(pending, other, nodes)
+  claim @are_the_roots(result) and @has_woken_all_but([])
+  claim @has_adopted(old self, other, nodes)
+
   var roots = List<Size>()
+  spec var graph = @graph
   for n, mentions in take pending {
+    invariant @size() == (old self).size() and graph.size == @size()
+    invariant @are_the_roots(roots) and @has_woken_all_but([])
+    invariant every k in 0..n {
+      other.status(k) == :undefined
+        or (@status(nodes[k]) == other.status(k)
+          and graph[nodes[k]] == renumbered(other.graph[k], nodes))
+    }
+
+    invariant every k in 0..n {
+      other.status(k) != :waiting or @graph[nodes[k]] == (old pending)[k]
+    }
+
+    invariant every k in 0..n { other.status(k) != :complete or @graph[nodes[k]].is_empty() }
+
+    invariant every m in 0..@size() {
+      (@status(m) == (old self).status(m) and graph[m] == (old @graph)[m] and @graph[m] == graph[m])
+        or any k in 0..n { nodes[k] == m and other.status(k) != :undefined }
+    }
+
     node = nodes[n]
     match other.status(n) {
       :undefined => {}
@@ -206,13 +231,43 @@ internal fn Tracker.adopt(
         @wake_waiters([node], edit roots)
       }
     }
+
+    spec graph = if other.status(n) == :undefined {
+      graph
+    } else {
+      graph.with_item_at(node, renumbered(other.graph[n], nodes))
+    }
   }
 
+  // The mentions that weren't pending are all complete now, so the graph can have those too.
+  prove every k, node in nodes {
+    other.status(k) == :undefined
+      or every mention in graph[node] { @status(mention) == :complete or @graph[node].has(mention) }
+  } by {
+    prove every m in other.graph[k] {
+      other.status(k) == :undefined or @status(nodes[m]) == :complete or @graph[node].has(nodes[m])
+    }
+  }
+
+  prove every node, mentions in graph {
+    every mention in mentions { @status(mention) == :complete or @graph[node].has(mention) }
+  }
+
+  proof paths.paths_last(@graph, graph)
+  @graph = proof_only(graph)
   roots
 }
 
 // Defines a node, and leaves it as a root, in a group of its own.
 inline fn Tracker.start_waiting(edit self, node: Size, take mentions: List<Size>) {
+  proved require node < @size() and @status(node) == :undefined
+  proved require every mention in mentions { mention < @size() }
+  claim @graph == (old @graph).with_item_at(node, old mentions) and @waits.trees == old @waits.trees
+  claim every n in 0..@size() {
+    @status(n) == (if n == node { :waiting } else { (old self).status(n) })
+      and @nodes[n].waiters == (old @nodes)[n].waiters
+  }
+
   @nodes[node].status = :waiting
   @graph = proof_only(@graph.with_item_at(node, mentions))
   proof {
@@ -231,6 +286,7 @@ internal inline fn Tracker.settle(edit self, take roots: List<Size>) -> List<Lis
   claim @has_same_graph(old self) and @is_settled()
   claim @has_released(result, old self)
   claim every group in result { @is_one_cycle(group) }
+  claim @has_released_whole_cycles(result, old self)
 
   var released = List<List<Size>>()
 
@@ -249,6 +305,7 @@ internal inline fn Tracker.settle(edit self, take roots: List<Size>) -> List<Lis
     released.push(members)
   }
 
+  proof cycles_are_released_whole(self, released, old self)
   released
 }
 
@@ -435,6 +492,45 @@ pub spec fn Tracker.only_grew_from(self, before: Tracker) -> Bool {
       @status(n) == :undefined and @graph[n].is_empty()
     }
   }
+}
+
+pub spec fn renumbered(mentions: [Size], nodes: [Size]) -> [Size] {
+  mentions.map(mention => nodes.get(mention) else 0)
+}
+
+// Whether each list is a node's mentions, renumbered, apart from some that are complete.
+pub spec fn are_pending(pending: [List<Size>], tracker: Tracker, nodes: [Size]) -> Bool {
+  pending.size == tracker.size()
+    and nodes.size == tracker.size()
+    and (every n, mentions in pending {
+      every mention in mentions { renumbered(tracker.graph[n], nodes).has(mention) }
+    })
+    and every n, mentions in pending {
+      every k in tracker.graph[n] { tracker.status(k) == :complete or mentions.has(nodes[k]) }
+    }
+}
+
+// Whether the nodes that `other` has defined are undefined here.
+pub spec fn Tracker.has_room_for(self, other: Tracker, nodes: [Size]) -> Bool {
+  nodes.size == other.size() and every n, node in nodes {
+    node < @size() and (other.status(n) == :undefined or @status(node) == :undefined)
+  }
+}
+
+// Whether the nodes that `other` has defined are as they were there, and the rest haven't changed.
+pub spec fn Tracker.has_adopted(self, before: Tracker, other: Tracker, nodes: [Size]) -> Bool {
+  @size() == before.size()
+    and nodes.size == other.size()
+    and (every n, node in nodes {
+      node < @size()
+        and (other.status(n) == :undefined
+          or (@status(node) == other.status(n)
+            and @graph[node] == renumbered(other.graph[n], nodes)))
+    })
+    and every node in 0..@size() {
+      (@status(node) == before.status(node) and @graph[node] == before.graph[node])
+        or any n in 0..nodes.size { nodes[n] == node and other.status(n) != :undefined }
+    }
 }
 
 // Whether `groups` lists just the nodes that have become complete, once each, with no node before

@@ -6,7 +6,7 @@
 
 pub module
 
-part proofs/forwardrefs, proofs/same_answers
+part proofs/adding, proofs/forwardrefs, proofs/same_answers
 
 import ./completion { Tracker }
 import ./links { Link, Links }
@@ -347,6 +347,45 @@ fn Table.record(edit self, key: K, take use: Use<K, L>) -> Size {
 // the other table had already announced aren't among them.
 pub fn Table.add_table(edit self, edit other: Table<K, V, L>) -> List<List<K>>
     fails Conflict<K, L> {
+  claim never panics
+  claim terminates
+
+  // A key is only defined once.
+  claim fails == any key: K {
+    (old self).get(key) is not none and (old other).get(key) is not none
+  }
+
+  claim if fails Conflict(error) { (old self).has_duplicates(old other, error.duplicates) }
+  claim if fails { identical(self, old self) and identical(other, old other) }
+
+  // Every definition, use and reference moves, and nothing else is added or lost.
+  claim if succeeds { @has_both(old self, old other) }
+  claim if succeeds {
+    every key: K { other.get(key) is none and other.uses(key).is_empty() }
+  }
+
+  // It announces just the entries that have become complete. Those that were complete in either
+  // table stay so.
+  claim if succeeds {
+    every key: K {
+      result.any(group => group.has(key))
+        == (@is_complete(key)
+          and not (old self).is_complete(key)
+          and not (old other).is_complete(key))
+    }
+  }
+
+  claim if succeeds {
+    every key: K {
+      if (old self).is_complete(key) or (old other).is_complete(key) { @is_complete(key) }
+    }
+  }
+
+  // The groups follow the same rules as a definition's.
+  claim if succeeds {
+    @are_groups_in_order(result) and @keeps_cycles_together(result)
+  }
+
   duplicates = @duplicates_in(other)
   if not duplicates.is_empty() { fail Conflict { duplicates } }
 
@@ -354,23 +393,62 @@ pub fn Table.add_table(edit self, edit other: Table<K, V, L>) -> List<List<K>>
   moved = move_slots(edit @slots, slots)
   @tracker.grow_to(@slots.size)
   @links.grow_to(@slots.size)
+  spec grown = @tracker
+  spec linked = @links.outgoing
+  proof {
+    nodes_are_free(old self, old other, @slots, moved, grown)
+    undefined_has_no_links(@links, grown)
+    undefined_has_no_links(links, tracker)
+    use_counts_fit(old @slots, old other, @slots, moved)
+  }
 
   // The links stand in for the mentions. Finding those by each use's `by` would hash a definition's
   // key once for each of its mentions, and it may be long and they may be many.
   pending = move_links(edit @links, links, moved)
+  proof links_are_pending(old other, moved, pending)
   roots = @tracker.adopt(tracker, moved.nodes, pending)
-  @tracker.settle(roots).map(group => @sorted_keys(group))
+  spec tracker_before = @tracker
+  groups = @tracker.settle(roots)
+  proof {
+    slots_stay_in_step(old self, old other, @slots, moved, grown, tracker_before)
+    links_stay_in_step(old self, old other, linked, @links, moved, grown, tracker_before, @tracker)
+    moved_links_find_their_uses(old self, old other, @slots, linked, @links.outgoing, moved)
+  }
+
+  announced = groups.map(group => @sorted_keys(group))
+
+  // This is what carries each of the tracker's claims over from nodes to keys.
+  prove every i, group in groups { @are_keys_of(announced[i], group) }
+  proof {
+    keys_have_both(self, old self, old other, moved, grown, tracker_before)
+    added_keys(self, old self, old other, moved, grown, tracker_before, announced, groups)
+    order_of_added_keys(self, announced, groups, tracker_before)
+    cycles_of_keys(self, self, announced, groups, tracker_before)
+  }
+
+  announced
 }
 
 // Returns the keys that another table defines again, sorted. It only looks at that table's keys.
 fn Table.duplicates_in(self, other: Table<K, V, L>) -> List<Duplicate<K, L>> {
+  claim @has_duplicates(other, result)
+
   var duplicates = List<Duplicate<K, L>>()
   for key, slot in other.slots {
+    invariant duplicates.all_distinct(found => found.key)
+    invariant every found in duplicates { @is_duplicate(other, found) and not _rest.has(found.key) }
+    invariant every both: K {
+      if @get(both) is not none and other.get(both) is not none and not _rest.has(both) {
+        any found in duplicates { found.key == both }
+      }
+    }
+
     if slot.definition is some(second) and @defined_at(key) is some(first) {
       duplicates.push(Duplicate { key, first, second: second.at })
     }
   }
 
+  proof keys_are_ordered<K>()
   duplicates.sort_with((a, b) => a.key < b.key)
   duplicates
 }
@@ -379,8 +457,12 @@ fn move_slots<K: Key + Copy + Owned, V: Owned, L: Owned>(
   edit slots: Map<K, Slot<K, V, L>>,
   take others: Map<K, Slot<K, V, L>>,
 ) -> Moved {
+  claim have_moved(slots, old slots, old others, result)
+
   var moved = Moved {}
-  for (key, other) in take others.into_list() {
+  for done, (key, other) in take others.into_list() {
+    invariant moved.nodes.size == done and have_moved_so_far(slots, old slots, old others, moved)
+
     Slot { definition, uses } = take other
     node = slots.position_or_insert(key, Slot {})
     edit slot = slots.value_at(node)
@@ -395,10 +477,28 @@ fn move_slots<K: Key + Copy + Owned, V: Owned, L: Owned>(
 
 // Renumbers another table's links and adds them. It returns the nodes that each node's links go to.
 fn move_links(edit links: Links, others: Links, moved: Moved) -> List<List<Size>> {
+  proved require can_move_links(links.outgoing, others.outgoing, moved)
+  claim have_links_moved(
+    links.outgoing,
+    old links.outgoing,
+    others.outgoing,
+    moved,
+    moved.nodes.size,
+  )
+  claim are_targets(result, others.outgoing, moved) and result.size == moved.nodes.size
+
   var targets = List<List<Size>>()
   for n, node in moved.nodes {
+    invariant have_links_moved(links.outgoing, old links.outgoing, others.outgoing, moved, n)
+    invariant are_targets(targets, others.outgoing, moved) and targets.size == n
+
     outgoing = others.from(n)
-    for link in outgoing {
+    spec before = links.outgoing
+    for done, link in outgoing {
+      invariant links.outgoing.size == before.size and (done == 0 or links.latest == node)
+      invariant every m, kept in links.outgoing { (m == node and done > 0) or kept == before[m] }
+      invariant done == 0 or are_renumbered(links.outgoing[node], outgoing[..done], moved)
+
       links.add(node, moved.nodes[link.to], moved.earlier_uses[link.to] + link.use_count)
     }
 
@@ -966,6 +1066,64 @@ pub spec fn Table.puts_dependencies_first(self, groups: [List<K>], before: Table
       }
     }
   }
+}
+
+// Whether a key is defined at just these places, in this table and then in the other.
+pub spec fn Table.is_duplicate(self, other: Table<K, V, L>, duplicate: Duplicate<K, L>) -> Bool {
+  identical(@defined_at(duplicate.key), some(duplicate.first))
+    and identical(other.defined_at(duplicate.key), some(duplicate.second))
+}
+
+// Whether a list has just the keys that both tables define, sorted.
+pub spec fn Table.has_duplicates(
+  self,
+  other: Table<K, V, L>,
+  duplicates: [Duplicate<K, L>],
+) -> Bool {
+  (every duplicate in duplicates { @is_duplicate(other, duplicate) })
+    and (every key: K {
+      if @get(key) is not none and other.get(key) is not none {
+        any duplicate in duplicates { duplicate.key == key }
+      }
+    })
+    and every j in 0..duplicates.size {
+      every i in 0..j { duplicates[i].key < duplicates[j].key }
+    }
+}
+
+// Whether a table has just the definitions, uses and references of two others, with the first's
+// uses first.
+pub spec fn Table.has_both(self, first: Table<K, V, L>, second: Table<K, V, L>) -> Bool {
+  (every key: K {
+    if second.get(key) is none {
+      @has_same_definition(first, key)
+    } else {
+      @has_same_definition(second, key)
+    }
+  })
+    and (every key: K { identical(@uses(key), first.uses(key) + second.uses(key)) })
+    and every a: K {
+      every b: K {
+        @refers_to(a, b) == (first.refers_to(a, b) or second.refers_to(a, b))
+      }
+    }
+}
+
+// Whether each group is sorted and its keys all lead to each other, and no key is in a later group
+// than one that leads to it, or in two groups.
+pub spec fn Table.are_groups_in_order(self, groups: [List<K>]) -> Bool {
+  (every group in groups {
+    is_ascending(group) and not group.is_empty() and every a in group {
+      every b in group { @leads_to(a, b) }
+    }
+  })
+    and every j, later in groups {
+      every earlier in groups[..j] {
+        every a in earlier {
+          every b in later { a != b and not @leads_to(a, b) }
+        }
+      }
+    }
 }
 
 pub spec fn is_ascending<K: Ordered>(keys: [K]) -> Bool {

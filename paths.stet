@@ -47,8 +47,9 @@ proof fn steps_add_up(graph: [List<Size>], a: Size, b: Size, c: Size, first: Int
 }
 
 pub spec fn is_part_of(graph: [List<Size>], larger: [List<Size>]) -> Bool {
-  graph.size <= larger.size
-    and every n, mentions in graph { mentions.is_empty() or larger[n] == mentions }
+  graph.size <= larger.size and every n, mentions in graph {
+    every mention in mentions { larger[n].has(mention) }
+  }
 }
 
 proof fn spare_steps(

@@ -118,6 +118,18 @@ pub fn is_announced_once(steps: [Step], key: Text) -> Bool {
   times == Int(values.has(key))
 }
 
+// Whether adding a table leaves a key announced once if it's complete, and otherwise never, given
+// that each table had announced its own complete keys.
+pub fn adding_announces_once(take first: Names, take second: Names, key: Text) -> Bool {
+  claim result
+
+  before = Int(first.status(key) == :complete) + Int(second.status(key) == :complete)
+  groups = first.add_table(edit second) catch _ { return true }
+  proof counts_once(groups, key)
+  before + groups.sum(group => group.count(each => each == key))
+    == Int(first.status(key) == :complete)
+}
+
 // Whether any steps leave a defined key with the same value and location, and lose none of its
 // uses.
 pub fn first_definition_stands(before: Names, steps: [Step], key: Text) -> Bool {
@@ -186,6 +198,17 @@ pub fn takes_lists_and_floats(
 
   values = table.finish() catch _ { return true }
   values.has(key)
+}
+
+// Whether a table of those types is taken in by an empty one, which announces nothing again.
+pub fn adds_lists_and_floats(take other: Table<List<Text>, F64, F64>, key: List<Text>) -> Bool {
+  claim succeeds and result
+
+  var table = Table<List<Text>, F64, F64>.new()
+  (was_defined, was_complete) = (other.get(key) is not none, other.status(key) == :complete)
+  groups = table.add_table(edit other)
+  (table.get(key) is not none) == was_defined
+    and not (was_complete and groups.any(group => group.has(key)))
 }
 
 fn table_after(steps: [Step]) -> Names {

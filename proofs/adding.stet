@@ -1,0 +1,462 @@
+// The terms and lemmas that only the proof of adding a table uses.
+
+part of forwardrefs
+
+// Whether the first few of another table's slots have been joined to these, as `moved` says, and
+// nothing else has changed.
+spec fn have_moved_so_far<K: Key + Owned, V, L>(
+  slots: Map<K, Slot<K, V, L>>,
+  before: Map<K, Slot<K, V, L>>,
+  others: Map<K, Slot<K, V, L>>,
+  moved: Moved,
+) -> Bool {
+  moved.nodes.size <= others.size
+    and moved.earlier_uses.size == moved.nodes.size
+    and before.size <= slots.size
+    and (every node in 0..before.size { slots.key_at(node) == before.key_at(node) })
+    and (every n, node in moved.nodes {
+      node < slots.size
+        and slots.key_at(node) == others.key_at(n)
+        and moved.earlier_uses[n]
+          == (if node < before.size { before.value_at(node).uses.size } else { 0 })
+        and if node < before.size {
+          is_joined(slots.value_at(node), before.value_at(node), others.value_at(n))
+        } else {
+          identical(slots.value_at(node), others.value_at(n))
+        }
+    })
+    and every node in 0..slots.size {
+      moved.nodes.has(node)
+        or (node < before.size and identical(slots.value_at(node), before.value_at(node)))
+    }
+}
+
+spec fn have_moved<K: Key + Owned, V, L>(
+  slots: Map<K, Slot<K, V, L>>,
+  before: Map<K, Slot<K, V, L>>,
+  others: Map<K, Slot<K, V, L>>,
+  moved: Moved,
+) -> Bool {
+  moved.nodes.size == others.size and have_moved_so_far(slots, before, others, moved)
+}
+
+spec fn is_joined<K: Owned, V, L>(
+  slot: Slot<K, V, L>,
+  first: Slot<K, V, L>,
+  second: Slot<K, V, L>,
+) -> Bool {
+  identical(slot.uses[..], first.uses + second.uses)
+    and if second.definition is none {
+      identical(slot.definition, first.definition)
+    } else {
+      identical(slot.definition, second.definition)
+    }
+}
+
+spec fn can_move_links(outgoing: [List<Link>], others: [List<Link>], moved: Moved) -> Bool {
+  moved.nodes.size == others.size
+    and moved.earlier_uses.size == others.size
+    and completion.has_no_repeats(moved.nodes)
+    and (every n, node in moved.nodes {
+      node < outgoing.size and (others[n].is_empty() or outgoing[node].is_empty())
+    })
+    and every links in others {
+      every link in links {
+        link.to < others.size and moved.earlier_uses[link.to] + link.use_count <= 1 << 56
+      }
+    }
+}
+
+spec fn are_renumbered(links: [Link], others: [Link], moved: Moved) -> Bool {
+  links.size == others.size and every i, other in others {
+    moved.nodes.get(other.to) == links[i].to
+      and moved.earlier_uses.get(other.to) is some(earlier)
+      and links[i].use_count == earlier + other.use_count
+  }
+}
+
+// Whether the links of another table's first `count` nodes have been added, and no others.
+spec fn have_links_moved(
+  outgoing: [List<Link>],
+  before: [List<Link>],
+  others: [List<Link>],
+  moved: Moved,
+  count: Int,
+) -> Bool {
+  outgoing.size == before.size
+    and count <= others.size
+    and moved.nodes.size == others.size
+    and (every n in 0..count {
+      moved.nodes[n] < outgoing.size
+        and (others[n].is_empty() or are_renumbered(outgoing[moved.nodes[n]], others[n], moved))
+    })
+    and every node, links in outgoing {
+      links == before[node]
+        or any n in 0..count { moved.nodes[n] == node and not others[n].is_empty() }
+    }
+}
+
+spec fn are_targets(targets: [List<Size>], others: [List<Link>], moved: Moved) -> Bool {
+  targets.size <= others.size and every n, nodes in targets {
+    nodes.size == others[n].size
+      and every i, link in others[n] { moved.nodes.get(link.to) == nodes[i] }
+  }
+}
+
+proof fn links_are_pending<K: Key + Ordered + Copy + Owned, V: Owned, L: Ordered + Copy + Owned>(
+  other: Table<K, V, L>,
+  moved: Moved,
+  pending: [List<Size>],
+) {
+  require are_targets(pending, other.links.outgoing, moved)
+  require pending.size == other.slots.size and moved.nodes.size == other.slots.size
+  claim completion.are_pending(pending, other.tracker, moved.nodes)
+}
+
+// Whether the only change to some links is that there are more nodes.
+spec fn only_grew(outgoing: [List<Link>], before: [List<Link>]) -> Bool {
+  before.size <= outgoing.size and every n, links in outgoing {
+    if n < before.size { links == before[n] } else { links.is_empty() }
+  }
+}
+
+// Whether no key is defined in both tables.
+spec fn Table.is_apart_from(self, other: Table<K, V, L>) -> Bool {
+  every key: K { @get(key) is none or other.get(key) is none }
+}
+
+// What the second table defines goes to nodes that are free for it.
+proof fn nodes_are_free<K: Key + Ordered + Copy + Owned, V: Owned, L: Ordered + Copy + Owned>(
+  first: Table<K, V, L>,
+  second: Table<K, V, L>,
+  slots: Map<K, Slot<K, V, L>>,
+  moved: Moved,
+  grown: Tracker,
+) {
+  require first.is_apart_from(second) and have_moved(slots, first.slots, second.slots, moved)
+  require grown.size() == slots.size and grown.only_grew_from(first.tracker)
+  claim completion.has_no_repeats(moved.nodes)
+  claim grown.has_room_for(second.tracker, moved.nodes)
+
+  prove every n, node in moved.nodes {
+    second.tracker.status(n) == :undefined or grown.status(node) == :undefined
+  } by {
+    prove first.get(slots.key_at(node)) is none or second.get(slots.key_at(node)) is none
+  }
+}
+
+proof fn undefined_has_no_links(links: Links, tracker: Tracker) {
+  require tracing.are_in_step(links, tracker)
+  claim every node, outgoing in links.outgoing {
+    tracker.status(node) != :undefined or outgoing.is_empty()
+  } by {
+    if outgoing.first() is some(link) { prove tracker.graph[node].has(link.to) }
+  }
+}
+
+proof fn use_counts_fit<K: Key + Ordered + Copy + Owned, V: Owned, L: Ordered + Copy + Owned>(
+  before: Map<K, Slot<K, V, L>>,
+  second: Table<K, V, L>,
+  slots: Map<K, Slot<K, V, L>>,
+  moved: Moved,
+) {
+  require have_moved(slots, before, second.slots, moved)
+  claim every n, links in second.links.outgoing {
+    every link in links {
+      link.to < second.slots.size and moved.earlier_uses[link.to] + link.use_count <= 1 << 56
+    }
+  } by {
+    link_finds_its_uses(second.links.outgoing, second.slots, n, link)
+  }
+}
+
+proof fn slots_stay_in_step<K: Key + Ordered + Copy + Owned, V: Owned, L: Ordered + Copy + Owned>(
+  first: Table<K, V, L>,
+  second: Table<K, V, L>,
+  slots: Map<K, Slot<K, V, L>>,
+  moved: Moved,
+  grown: Tracker,
+  adopted: Tracker,
+) {
+  require have_moved(slots, first.slots, second.slots, moved) and grown.size() == slots.size
+  require grown.only_grew_from(first.tracker)
+    and adopted.has_adopted(grown, second.tracker, moved.nodes)
+  claim every _, slot in slots { slot.definition is not none or not slot.uses.is_empty() }
+  claim every node in 0..slots.size {
+    (adopted.status(node) == :undefined) == (slots.value_at(node).definition is none)
+  }
+}
+
+proof fn links_stay_in_step<K: Key + Ordered + Copy + Owned, V: Owned, L: Ordered + Copy + Owned>(
+  first: Table<K, V, L>,
+  second: Table<K, V, L>,
+  linked: [List<Link>],
+  links: Links,
+  moved: Moved,
+  grown: Tracker,
+  adopted: Tracker,
+  settled: Tracker,
+) {
+  require linked.size == grown.size() and only_grew(linked, first.links.outgoing)
+  require can_move_links(linked, second.links.outgoing, moved)
+  require have_links_moved(links.outgoing, linked, second.links.outgoing, moved, moved.nodes.size)
+  require grown.only_grew_from(first.tracker)
+    and adopted.has_adopted(grown, second.tracker, moved.nodes)
+  require grown.has_room_for(second.tracker, moved.nodes)
+  require settled.graph == adopted.graph and every node in 0..adopted.size() {
+    adopted.status(node) != :complete or settled.status(node) == :complete
+  }
+
+  claim tracing.are_in_step(links, settled)
+
+  prove every n, node in moved.nodes {
+    second.tracker.status(n) == :undefined
+      or (are_renumbered(links.outgoing[node], second.links.outgoing[n], moved)
+        and settled.graph[node] == completion.renumbered(second.tracker.graph[n], moved.nodes))
+  }
+
+  prove every n, node in moved.nodes {
+    second.tracker.status(n) == :undefined or is_in_step(links.outgoing[node], settled, node)
+  } by {
+    if second.tracker.status(n) != :undefined {
+      moved_node_is_in_step(second, links.outgoing[node], moved, settled, n)
+    }
+  }
+
+  prove every node in 0..settled.size() { is_in_step(links.outgoing[node], settled, node) } by {
+    if not (any n in 0..moved.nodes.size {
+      moved.nodes[n] == node and second.tracker.status(n) != :undefined
+    }) {
+      prove links.outgoing[node] == linked[node] and settled.graph[node] == grown.graph[node]
+      prove every m in 0..grown.size() {
+        grown.status(m) != :complete or settled.status(m) == :complete
+      }
+    }
+  }
+}
+
+spec fn is_in_step(links: [Link], tracker: Tracker, node: Size) -> Bool {
+  node < tracker.size()
+    and (every link in links { tracker.graph[node].has(link.to) })
+    and every mention in tracker.graph[node] {
+      tracker.status(mention) == :complete or any link in links { link.to == mention }
+    }
+}
+
+proof fn moved_node_is_in_step<K: Key + Ordered + Copy + Owned, V: Owned, L: Ordered + Copy + Owned>(
+  second: Table<K, V, L>,
+  links: [Link],
+  moved: Moved,
+  tracker: Tracker,
+  n: Size,
+) {
+  require n < second.slots.size and moved.nodes.size == second.slots.size
+  require every k, node in moved.nodes {
+    node < tracker.size()
+      and (second.tracker.status(k) != :complete or tracker.status(node) == :complete)
+  }
+
+  require are_renumbered(links, second.links.outgoing[n], moved)
+  require tracker.graph[moved.nodes[n]]
+    == completion.renumbered(second.tracker.graph[n], moved.nodes)
+  claim is_in_step(links, tracker, moved.nodes[n])
+}
+
+proof fn moved_links_find_their_uses<K: Key + Ordered + Copy + Owned, V: Owned, L: Ordered + Copy + Owned>(
+  first: Table<K, V, L>,
+  second: Table<K, V, L>,
+  slots: Map<K, Slot<K, V, L>>,
+  linked: [List<Link>],
+  outgoing: [List<Link>],
+  moved: Moved,
+) {
+  require have_moved(slots, first.slots, second.slots, moved)
+  require linked.size == slots.size and only_grew(linked, first.links.outgoing)
+  require have_links_moved(outgoing, linked, second.links.outgoing, moved, moved.nodes.size)
+  claim find_their_uses(outgoing, slots)
+
+  uses_last(first.links.outgoing, first.slots, linked, slots)
+  prove every n, node in moved.nodes {
+    every i in 0..second.links.outgoing[n].size {
+      finds_its_uses(outgoing[node], slots, node, outgoing[node][i])
+    }
+  } by {
+    moved_link_finds_its_uses(first.slots, second, slots, outgoing[node], moved, n, i)
+  }
+}
+
+spec fn finds_its_uses<K: Key + Owned, V, L>(
+  links: [Link],
+  slots: Map<K, Slot<K, V, L>>,
+  node: Size,
+  link: Link,
+) -> Bool {
+  node < slots.size
+    and link.to < slots.size
+    and link.use_count <= slots.value_at(link.to).uses.size
+    and ends_with_uses_by(
+      slots.value_at(link.to).uses[..link.use_count],
+      times_linked(links, link.to),
+      slots.key_at(node),
+    )
+}
+
+proof fn moved_link_finds_its_uses<K: Key + Ordered + Copy + Owned, V: Owned, L: Ordered + Copy + Owned>(
+  before: Map<K, Slot<K, V, L>>,
+  second: Table<K, V, L>,
+  slots: Map<K, Slot<K, V, L>>,
+  links: [Link],
+  moved: Moved,
+  n: Size,
+  i: Size,
+) {
+  require have_moved(slots, before, second.slots, moved) and n < second.slots.size
+  require are_renumbered(links, second.links.outgoing[n], moved) and i < links.size
+  claim finds_its_uses(links, slots, moved.nodes[n], links[i])
+
+  others = second.links.outgoing[n]
+  link_finds_its_uses(second.links.outgoing, second.slots, n, others[i])
+  prove completion.has_no_repeats(moved.nodes)
+  prove every j in 0..links.size {
+    (links[j].to == links[i].to) == (others[j].to == others[i].to)
+  }
+
+  prove times_linked(links, links[i].to) == times_linked(others, others[i].to)
+  prove every j, use in second.slots.value_at(others[i].to).uses {
+    identical(slots.value_at(links[i].to).uses[moved.earlier_uses[others[i].to] + j], use)
+  }
+}
+
+proof fn keys_have_both<K: Key + Ordered + Copy + Owned, V: Owned, L: Ordered + Copy + Owned>(
+  table: Table<K, V, L>,
+  first: Table<K, V, L>,
+  second: Table<K, V, L>,
+  moved: Moved,
+  grown: Tracker,
+  adopted: Tracker,
+) {
+  require first.is_apart_from(second) and have_moved(table.slots, first.slots, second.slots, moved)
+  require grown.only_grew_from(first.tracker)
+    and adopted.has_adopted(grown, second.tracker, moved.nodes)
+  require table.tracker.graph == adopted.graph
+  claim table.has_both(first, second)
+
+  slots_have_both(table, first, second, moved)
+  prove every a: K {
+    every b: K {
+      table.refers_to(a, b) == (first.refers_to(a, b) or second.refers_to(a, b))
+    }
+  } by {
+    if second.slots.position(a) is some(n) and second.get(a) is not none {
+      prove first.get(a) is none and not first.refers_to(a, b)
+      moved_references(table, second, moved.nodes, n, b)
+    } else {
+      prove not second.refers_to(a, b)
+      if table.slots.position(a) is some(node) {
+        prove table.tracker.graph[node] == grown.graph[node]
+        kept_references(table, first, grown, node, b)
+      }
+    }
+  }
+}
+
+proof fn slots_have_both<K: Key + Ordered + Copy + Owned, V: Owned, L: Ordered + Copy + Owned>(
+  table: Table<K, V, L>,
+  first: Table<K, V, L>,
+  second: Table<K, V, L>,
+  moved: Moved,
+) {
+  require have_moved(table.slots, first.slots, second.slots, moved)
+  claim every key: K {
+    if second.get(key) is none {
+      table.has_same_definition(first, key)
+    } else {
+      table.has_same_definition(second, key)
+    }
+  }
+
+  claim every key: K {
+    identical(table.uses(key), first.uses(key) + second.uses(key))
+  }
+}
+
+proof fn moved_references<K: Key + Ordered + Copy + Owned, V: Owned, L: Ordered + Copy + Owned>(
+  table: Table<K, V, L>,
+  second: Table<K, V, L>,
+  nodes: [Size],
+  n: Size,
+  key: K,
+) {
+  require nodes.size == second.slots.size and n < nodes.size
+  require every k, node in nodes {
+    node < table.slots.size and table.slots.key_at(node) == second.slots.key_at(k)
+  }
+
+  require table.tracker.graph[nodes[n]] == completion.renumbered(second.tracker.graph[n], nodes)
+  claim table.refers_to(second.slots.key_at(n), key)
+    == second.refers_to(second.slots.key_at(n), key)
+}
+
+proof fn kept_references<K: Key + Ordered + Copy + Owned, V: Owned, L: Ordered + Copy + Owned>(
+  table: Table<K, V, L>,
+  first: Table<K, V, L>,
+  grown: Tracker,
+  node: Size,
+  key: K,
+) {
+  require node < table.slots.size
+    and grown.size() == table.slots.size
+    and grown.only_grew_from(first.tracker)
+  require every n in 0..first.slots.size { table.slots.key_at(n) == first.slots.key_at(n) }
+  require table.tracker.graph[node] == grown.graph[node]
+  claim table.refers_to(table.slots.key_at(node), key)
+    == first.refers_to(table.slots.key_at(node), key)
+}
+
+proof fn added_keys<K: Key + Ordered + Copy + Owned, V: Owned, L: Ordered + Copy + Owned>(
+  table: Table<K, V, L>,
+  first: Table<K, V, L>,
+  second: Table<K, V, L>,
+  moved: Moved,
+  grown: Tracker,
+  adopted: Tracker,
+  announced: [List<K>],
+  groups: [List<Size>],
+) {
+  require first.is_apart_from(second) and have_moved(table.slots, first.slots, second.slots, moved)
+  require grown.only_grew_from(first.tracker)
+    and adopted.has_adopted(grown, second.tracker, moved.nodes)
+  require table.tracker.has_released(groups, adopted) and announced.size == groups.size
+  require every i, group in groups { table.are_keys_of(announced[i], group) }
+  claim every key: K {
+    announced.any(group => group.has(key))
+      == (table.is_complete(key) and not first.is_complete(key) and not second.is_complete(key))
+  }
+
+  claim every key: K {
+    if first.is_complete(key) or second.is_complete(key) { table.is_complete(key) }
+  }
+
+  prove every node in 0..table.slots.size {
+    (adopted.status(node) == :complete)
+      == (first.is_complete(table.slots.key_at(node))
+        or second.is_complete(table.slots.key_at(node)))
+  }
+}
+
+proof fn order_of_added_keys<K: Key + Ordered + Copy + Owned, V: Owned, L: Ordered + Copy + Owned>(
+  table: Table<K, V, L>,
+  announced: [List<K>],
+  groups: [List<Size>],
+  adopted: Tracker,
+) {
+  require table.tracker.has_released(groups, adopted) and announced.size == groups.size
+  require table.tracker.has_released_whole_cycles(groups, adopted)
+  require every i, group in groups {
+    table.tracker.is_one_cycle(group)
+      and table.are_keys_of(announced[i], group)
+      and is_ascending(announced[i])
+  }
+
+  claim table.are_groups_in_order(announced)
+}
