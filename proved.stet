@@ -8,6 +8,9 @@ pub data Definition { key: Text, value: Int, at: Int, mentions: List<Mention<Tex
 pub type Step = use(Mention<Text, Int>) | define(Definition)
 pub type Names = Table<Text, Int, Int>
 
+// Any way to make a table, by taking steps and adding tables that were made in the same way.
+pub type Plan = empty | then(Plan, Step) | added(Plan, Plan)
+
 // Whether two orders of the same steps leave the same keys missing, or else finish with the same
 // map, in the same order.
 pub fn order_is_ignored(steps: [Step], reordered: [Step]) -> Bool {
@@ -16,7 +19,14 @@ pub fn order_is_ignored(steps: [Step], reordered: [Step]) -> Bool {
 
   first = table_after(steps)
   second = table_after(reordered)
-  proof same_answers(first, second, steps, reordered)
+  proof same_contents(first, second, steps, reordered)
+  finish_alike(first, second)
+}
+
+fn finish_alike(take first: Names, take second: Names) -> Bool {
+  proved require have_same_contents(first, second)
+  claim succeeds and result
+
   first_missing = first.missing()
   second_missing = second.missing()
   proof same_members_sorted(first_missing, second_missing, (a, b) => a.key < b.key)
@@ -38,11 +48,15 @@ pub fn questions_ignore_order(steps: [Step], reordered: [Step], key: Text) -> Bo
 
   first = table_after(steps)
   second = table_after(reordered)
-  proof {
-    same_references(first, second, steps, reordered)
-    first.waits_as(second)
-  }
+  proof same_contents(first, second, steps, reordered)
+  answer_alike(first, second, key)
+}
 
+fn answer_alike(first: Names, second: Names, key: Text) -> Bool {
+  proved require have_same_contents(first, second)
+  claim result
+
+  proof first.waits_as(second)
   awaited = (first.waits_for(key), second.waits_for(key))
   proof same_members_sorted(awaited.0, awaited.1, (a, b) => a < b)
   held = (first.holds_back(key), second.holds_back(key))
@@ -71,12 +85,15 @@ pub fn partial_finish_ignores_order(steps: [Step], reordered: [Step]) -> Bool {
 
   first = table_after(steps)
   second = table_after(reordered)
-  proof {
-    same_answers(first, second, steps, reordered)
-    same_references(first, second, steps, reordered)
-    first.waits_as(second)
-  }
+  proof same_contents(first, second, steps, reordered)
+  finish_partly_alike(first, second)
+}
 
+fn finish_partly_alike(first: Names, second: Names) -> Bool {
+  proved require have_same_contents(first, second)
+  claim result
+
+  proof first.waits_as(second)
   missing = (first.missing(), second.missing())
   proof same_members_sorted(missing.0, missing.1, (x, y) => x.key < y.key)
   a = (copy first).finish_partial()
@@ -97,6 +114,20 @@ pub fn partial_finish_ignores_order(steps: [Step], reordered: [Step]) -> Bool {
   }
 
   true
+}
+
+// Whether tables that are added to each other, in any way, answer as one table does that's given
+// the same steps in any order, apart from the places in chains.
+pub fn adding_is_as_recording(plan: Plan, steps: [Step], key: Text) -> Bool {
+  proved require is_permutation(steps_of(plan), steps) and defines_each_once(steps)
+  claim succeeds and result
+
+  first = table_from(plan)
+  second = table_after(steps)
+  proof same_contents(first, second, steps_of(plan), steps)
+  answer_alike(first, second, key)
+    and finish_partly_alike(first, second)
+    and finish_alike(first, second)
 }
 
 // Whether any steps, even with refused definitions among them, announce a key once if they complete
@@ -227,6 +258,29 @@ fn table_after(steps: [Step]) -> Names {
   table
 }
 
+fn table_from(plan: Plan) -> Names {
+  proved require defines_each_once(steps_of(plan))
+  claim succeeds and has_recorded(result, steps_of(plan)) and has_linked(result, steps_of(plan))
+
+  match plan {
+    :empty => Names.new()
+    :then(earlier, step) => {
+      proof parts_define_once(steps_of(earlier), [step])
+      var table = table_from(earlier)
+      _ = apply(edit table, step)
+      table
+    }
+    :added(first, second) => {
+      proof parts_define_once(steps_of(first), steps_of(second))
+      var table = table_from(first), other = table_from(second)
+      spec before = (table, other)
+      _ = table.add_table(edit other)
+      proof has_steps_of_both(table, before.0, before.1, steps_of(first), steps_of(second))
+      table
+    }
+  }
+}
+
 fn apply(edit table: Names, step: Step) -> List<List<Text>> fails Duplicate<Text, Int> {
   claim fails == (step is :define(definition) and (old table).get(definition.key) is not none)
   claim every key: Text {
@@ -302,6 +356,14 @@ pub spec fn defines_each_once(steps: [Step]) -> Bool {
   every key: Text { steps.count(step => defines(step, key)) <= 1 }
 }
 
+pub spec fn steps_of(plan: Plan) -> [Step] {
+  match plan {
+    :empty => []
+    :then(earlier, step) => steps_of(earlier) + [step]
+    :added(first, second) => steps_of(first) + steps_of(second)
+  }
+}
+
 spec fn places(table: Names, key: Text) -> [Int] { table.uses(key).map(use => use.at) }
 
 spec fn times_in(groups: [List<Text>], key: Text) -> Int {
@@ -343,12 +405,36 @@ spec fn has_linked(table: Names, steps: [Step]) -> Bool {
     }
 }
 
-proof fn same_references(a: Names, b: Names, steps: [Step], reordered: [Step]) {
+spec fn have_same_contents(a: Names, b: Names) -> Bool {
+  a.has_same_references(b) and every key: Text {
+    a.get(key) == b.get(key)
+      and a.defined_at(key) == b.defined_at(key)
+      and places(a, key).sorted() == places(b, key).sorted()
+  }
+}
+
+proof fn same_contents(a: Names, b: Names, steps: [Step], reordered: [Step]) {
   require is_permutation(steps, reordered) and has_recorded(a, steps) and has_recorded(b, reordered)
   require has_linked(a, steps) and has_linked(b, reordered)
-  claim a.has_same_references(b) and every key: Text { a.defined_at(key) == b.defined_at(key) }
+  claim have_same_contents(a, b)
 
   same_answers(a, b, steps, reordered)
+}
+
+proof fn parts_define_once(first: [Step], second: [Step]) {
+  require defines_each_once(first + second)
+  claim defines_each_once(first) and defines_each_once(second)
+  claim every key: Text {
+    not (first.any(step => defines(step, key)) and second.any(step => defines(step, key)))
+  }
+}
+
+proof fn has_steps_of_both(table: Names, a: Names, b: Names, a_steps: [Step], b_steps: [Step]) {
+  require table.has_both(a, b) and every key: Text { a.get(key) is none or b.get(key) is none }
+  require has_recorded(a, a_steps) and has_linked(a, a_steps)
+  require has_recorded(b, b_steps) and has_linked(b, b_steps)
+  claim has_recorded(table, a_steps + b_steps)
+  claim has_linked(table, a_steps + b_steps)
 }
 
 proof fn same_records(a: Names, b: Names, steps: [Step], reordered: [Step], key: Text) {
