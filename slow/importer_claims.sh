@@ -48,10 +48,29 @@ fn imports_a_map() -> Bool {
   table.get(1) is not none
 }
 
+fn adds_one<K: Key + Ordered + Copy + Owned, V: Owned, L: Ordered + Copy + Owned>(
+  key: K,
+  take value: V,
+  at: L,
+) -> Bool {
+  claim never panics
+  claim result
+
+  var table = Table<K, V, L>.new(), other = Table<K, V, L>.new()
+  _ = other.define(key, value, at) catch _ { return false }
+  _ = table.add_table(edit other) catch _ { return false }
+  table.get(key) is not none
+}
+
 fn main() {
   hen: List<Text> = ["farm", "hen"]
   egg = Mention<List<Text>, F64> { key: ["farm", "egg"], at: 1.5 }
-  Console.print("{imports_one(hen, 0.5) and keeps_one(hen, 0.5, [egg]) and imports_a_map()}")
+  is_right = imports_one(hen, 0.5)
+    and keeps_one(hen, 0.5, [egg])
+    and imports_a_map()
+    and adds_one(hen, Text("a bird"), 0.5)
+    and adds_one(u8(1), Map<Text, F64>(), List.filled(1, 0.5))
+  Console.print("{is_right}")
 }
 END
 

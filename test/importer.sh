@@ -53,6 +53,13 @@ fn try_table<K: Key + Ordered + Copy + Owned + Shown, V: Owned, L: Ordered + Cop
   for held in draft.finish_partial().held_back {
     Console.print("{held.key} at {held.at} needs {held.ends_at.value} at {held.first_step.at}")
   }
+
+  var coop = Table<K, V, L>.new(), yard = Table<K, V, L>.new(), again = Table<K, V, L>.new()
+  _ = coop.define(hen, make_value(), early, [Mention { key: egg, at: early }])
+  _ = yard.define(egg, make_value(), late)
+  _ = again.define(hen, make_value(), late)
+  _ = coop.add_table(edit again) catch conflict { Console.print("{conflict}") }
+  Console.print("{coop.add_table(edit yard)}")
 }
 
 fn main() {
@@ -74,6 +81,8 @@ waiting, with 2 uses of ["farm", "egg"]
 [["farm", "egg"], ["farm", "hen"]]
 ["farm", "egg"] isn't defined, but is used at 0.5, 1.5
 ["farm", "hen"] at 0.5 needs ["farm", "egg"] at 1.5
+["farm", "hen"] is defined at 0.5, and again at 1.5
+[[["farm", "hen"]]]
 waiting, with 2 uses of Id { kind: "egg", number: 2 }
 [Id { kind: "egg", number: 2 }] [Id { kind: "hen", number: 1 }] ("coop", 9)
 Id { kind: "hen", number: 1 } is defined at ("coop", 9), and again at ("yard", 1)
@@ -81,4 +90,6 @@ Id { kind: "hen", number: 1 } is defined at ("coop", 9), and again at ("yard", 1
 [Id { kind: "egg", number: 2 }, Id { kind: "hen", number: 1 }]
 Id { kind: "egg", number: 2 } isn't defined, but is used at ("coop", 9), ("yard", 1)
 Id { kind: "hen", number: 1 } at ("coop", 9) needs Id { kind: "egg", number: 2 } at ("yard", 1)
+Id { kind: "hen", number: 1 } is defined at ("coop", 9), and again at ("yard", 1)
+[[Id { kind: "hen", number: 1 }]]
 END
