@@ -177,7 +177,6 @@ internal fn Tracker.define(edit self, node: Size, take mentions: List<Size>) -> 
 
   @start_waiting(node, mentions)
   released = @settle([node])
-  proof cycles_are_released_whole(self, released, old self)
   released
 }
 
@@ -211,8 +210,6 @@ internal fn Tracker.adopt(
     invariant every k in 0..n {
       other.status(k) != :waiting or @graph[nodes[k]] == (old pending)[k]
     }
-
-    invariant every k in 0..n { other.status(k) != :complete or @graph[nodes[k]].is_empty() }
 
     invariant every m in 0..@size() {
       (@status(m) == (old self).status(m) and graph[m] == (old @graph)[m] and @graph[m] == graph[m])

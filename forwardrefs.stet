@@ -495,7 +495,6 @@ fn move_links(edit links: Links, others: Links, moved: Moved) -> List<List<Size>
     outgoing = others.from(n)
     spec before = links.outgoing
     for done, link in outgoing {
-      invariant links.outgoing.size == before.size and (done == 0 or links.latest == node)
       invariant every m, kept in links.outgoing { (m == node and done > 0) or kept == before[m] }
       invariant done == 0 or are_renumbered(links.outgoing[node], outgoing[..done], moved)
 

@@ -149,8 +149,6 @@ proof fn undefined_has_no_links(links: Links, tracker: Tracker) {
   require tracing.are_in_step(links, tracker)
   claim every node, outgoing in links.outgoing {
     tracker.status(node) != :undefined or outgoing.is_empty()
-  } by {
-    if outgoing.first() is some(link) { prove tracker.graph[node].has(link.to) }
   }
 }
 
@@ -170,6 +168,7 @@ proof fn use_counts_fit<K: Key + Ordered + Copy + Owned, V: Owned, L: Ordered + 
   }
 }
 
+// This and the next few restore the table's own claims.
 proof fn slots_stay_in_step<K: Key + Ordered + Copy + Owned, V: Owned, L: Ordered + Copy + Owned>(
   first: Table<K, V, L>,
   second: Table<K, V, L>,
@@ -275,6 +274,7 @@ proof fn moved_links_find_their_uses<K: Key + Ordered + Copy + Owned, V: Owned, 
   require have_links_moved(outgoing, linked, second.links.outgoing, moved, moved.nodes.size)
   claim find_their_uses(outgoing, slots)
 
+  // The first table's uses stay first, so its links still find them.
   uses_last(first.links.outgoing, first.slots, linked, slots)
   prove every n, node in moved.nodes {
     every i in 0..second.links.outgoing[n].size {
@@ -316,17 +316,11 @@ proof fn moved_link_finds_its_uses<K: Key + Ordered + Copy + Owned, V: Owned, L:
 
   others = second.links.outgoing[n]
   link_finds_its_uses(second.links.outgoing, second.slots, n, others[i])
-  prove completion.has_no_repeats(moved.nodes)
-  prove every j in 0..links.size {
-    (links[j].to == links[i].to) == (others[j].to == others[i].to)
-  }
-
-  prove times_linked(links, links[i].to) == times_linked(others, others[i].to)
-  prove every j, use in second.slots.value_at(others[i].to).uses {
-    identical(slots.value_at(links[i].to).uses[moved.earlier_uses[others[i].to] + j], use)
-  }
 }
 
+// The rest carry what's known of nodes over to keys. `grown` is the first table's tracker once it
+// has a node for every key, and `adopted` is that with the second's definitions, before it's
+// settled.
 proof fn keys_have_both<K: Key + Ordered + Copy + Owned, V: Owned, L: Ordered + Copy + Owned>(
   table: Table<K, V, L>,
   first: Table<K, V, L>,
