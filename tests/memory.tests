@@ -66,3 +66,15 @@ test "memory is in proportion to the bytes that are passed, whichever are long" 
   memory = (1 << 20) + 6 * steps.sum(step => step.bytes())
   expect tasks.isolated(limits: tasks.Limits { memory }, () => run(steps)) >= min(steps.size, 1)
 }
+
+test "adding a table doesn't store a long key again for each of its mentions" {
+  count = tasks.isolated(limits: tasks.Limits { memory: 16 << 20 }, () => {
+    var table = Table<Text, Int, Int>.new(), other = Table<Text, Int, Int>.new()
+    mentions = List.filled_by(20_000, at => Mention<Text, Int> { key: "a", at })
+    _ = other.define("k".repeat(20_000), 0, 0, mentions)
+    _ = table.add_table(edit other)
+    table.uses("a").size
+  })
+
+  expect count == 20_000
+}
