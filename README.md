@@ -1,7 +1,7 @@
 # forwardrefs
 A write-once map whose keys can be used before they're defined, for importers and document builders that meet a reference before the thing that it names.
 
-You record uses with their locations, and define keys with values that may mention other keys. An entry is *complete* once it and everything that it leads to are defined. Each definition announces the entries that it completes, and entries that refer to each other come out together. Finishing gives the whole map, or else the missing keys with every place that asked for them. You can also ask why an entry is waiting, or finish with just what's complete.
+You record uses with their locations, and define keys with values that may mention other keys. An entry is *complete* once it and everything that it leads to are defined. Each definition announces the entries that it completes, and entries that refer to each other come out together. Finishing gives the whole map, or else the missing keys with every place that asked for them. You can also ask why an entry is waiting, finish with just what's complete, or add one table to another.
 
 ## Using it
 Add the package to your program with `stet add DIR scope/forwardrefs`, where DIR is this folder.
@@ -55,12 +55,44 @@ fn main() {
 }
 ```
 
+If your document is in several files, read each into a table of its own, and then add them together.
+
+```stet
+import scope/forwardrefs { Mention, Table }
+
+// A location is a file and a line.
+type Glossary = Table<Text, Text, (Text, Int)>
+
+fn main() {
+  var farm = Glossary.new()
+  _ = farm.define("straw", "dry stalks", ("farm.txt", 1))
+  _ = farm.define("barn", "has a nest", ("farm.txt", 2), [
+    Mention { key: "nest", at: ("farm.txt", 2) },
+  ])
+
+  var birds = Glossary.new()
+  _ = birds.define("nest", "made of straw", ("birds.txt", 1), [
+    Mention { key: "straw", at: ("birds.txt", 1) },
+  ])
+
+  // This moves everything out of `birds`. It fails if both files define a key.
+  for group in farm.add_table(edit birds) {
+    // complete: nest
+    // complete: barn
+    Console.print("complete: {group.join(", ")}")
+  }
+
+  Console.print("{farm.finish().size} entries")  // 3 entries
+}
+```
+
 demo/main.stet is a longer example, which imports a glossary.
 
 | Call | What it does |
 |-|-|
 | `use(key, at)` | Records a use from outside any definition. It returns the key's status, since a key that's already complete won't be announced again. |
 | `define(key, value, at, mentions)` | Defines a key, and records each mention as a use. It returns the keys that have just become complete, in sorted groups, with each group after the ones that it leads to. If the key is already defined, it fails with `Duplicate { key, first, second }`. |
+| `add_table(edit other)` | Moves another table's definitions and uses into this one, and leaves that table empty. Among a key's uses, this table's stay first. It returns the keys that have just become complete, as `define` does, so not those that either table had already announced. If both tables define any key, it changes neither, and fails with `Conflict { duplicates }`, which has a `Duplicate` for each such key, sorted. Its `first` is in this table, and its `second` is in the other. |
 | `status(key)` | Returns `:undefined`, `:waiting` or `:complete`. |
 | `get(key)`, `defined_at(key)` | Return a defined key's value and location, even if it's still waiting. |
 | `uses(key)` | Says who has asked for a key: each place, and the key whose definition it's in, if any. That key is a `Frozen`, so read it as `use.by?.value`. Use this to patch those places when the key is announced. |
@@ -77,12 +109,14 @@ The map, the missing keys and their places are all sorted, so keys and locations
 
 Recording n keys and uses takes O(n log n) time in all, whatever their order, and nothing is recursive. Memory is in proportion to the bytes that you pass in. A million integer keys took under a second as a chain or a ring, and about four seconds with three random mentions each, in about 460 MB. With URLs for keys and `(file, line)` for locations, the last took under six seconds and 800 MB. `missing()` looks at every key, so don't call it after each definition.
 
+Adding a table costs about what it would to record its uses and definitions directly, however large the table that it's added to. So add the smaller to the larger. Making 200,000 tables of one entry each, and adding them all, took under a second.
+
 `waits_for`, `holds_back` and `why_waiting` change nothing, and you can ask them at any time. Their time depends on the waiting entries that they pass through and those entries' mentions, and not on the size of the table. `why_waiting` looks no deeper than its chain is long. Asking about every entry of one long chain still takes quadratic time, but a partial finish covers them all in O(n log n).
 
 ## What's proved
-- A second definition of a key is refused, reports both locations and changes nothing. A first one is always accepted, and no later call changes it.
+- A second definition of a key is refused, reports both locations and changes nothing. A first one is always accepted, and no later call changes it, though `add_table` may move it to another table.
 - An entry is complete exactly when it and everything that it leads to are defined.
-- A definition announces just the entries that it makes complete, once each. They stay complete, and `use` completes nothing, so no entry is announced early, late or twice, in any history of calls.
+- A definition, or the addition of a table, announces just the entries that it makes complete, once each. They stay complete, and `use` completes nothing, so no entry is announced early, late or twice, in any history of calls.
 - Entries that lead to each other are always announced in one group, and a group has no others. All else that a group leads to was announced before it, in an earlier group or by an earlier call.
 - Every use is recorded, with its place and the definition that it's in.
 - `finish` fails exactly when a key is missing, and then lists just the missing keys, each with every place that asked for it. Otherwise its map has just the definitions, and every one of them has been announced.
@@ -90,6 +124,8 @@ Recording n keys and uses takes O(n log n) time in all, whatever their order, an
 - An entry has a chain exactly when it's waiting. Each step is a mention in the definition before it, with one of the places that it gave. The chain ends at a key that's missing now, no chain is shorter, and of those as short it has the keys that sort first.
 - A partial finish gives back every definition once, with its value: in the map if it's complete, and otherwise as held back, with where it was defined, its chain's first step and the key that its chain ends at. Nothing in the map mentions a key outside it. Both are sorted, and the missing keys are those of `missing()`.
 - If no key is defined twice, any order of the same uses and definitions finishes with the same map or the same missing keys, in the same order. It also gives the same answers to the three questions and the same partial finish, apart from the places in chains' steps, which are only tested (proved.stet).
+- `add_table` fails exactly when both tables define a key. It then lists just those keys, sorted and with both locations, and changes neither table. Otherwise the first table has just the definitions, uses and mentions of both, with its own uses first, and the second has none.
+- If no key is defined twice, tables that are added to each other, in any arrangement and with any calls in between, answer as one table does that's given the same uses and definitions. That covers the missing keys, the three questions and both finishes, again apart from the places in chains' steps (proved.stet).
 - Every call of the table's functions ends, and none panics, as long as memory lasts.
 
 The proofs stop here:
@@ -105,8 +141,9 @@ Even so, a program that says `must not panic` can't call the table, since that l
 - The O(n log n) time. test/large.stet defines eight awkward shapes, and a table with half its keys missing, in four orders: a million keys in ascending order, and 250,000 in each of the others. It fails if a key costs 40 times what it does in a table of 500, which catches quadratic time but not an extra factor of log n.
 - Which place a step gives, when a definition mentions the next key more than once.
 - The time of the questions and the partial finish, in the same way. test/large_waiting.stet has a chain of a million entries, 500,000 small faults, and tables where a question's short answer is next to a lot that it needn't look at. It also checks that a missing key's long name adds little to a partial finish's memory.
+- The time of `add_table`, in the same way. test/large_adding.stet adds up to 500,000 small tables to one, a table whose key is very long, and two halves of a large graph. How that compares with recording directly was only measured by hand, at between a quarter and three times as long.
 - That memory is in proportion to what's passed in. tests/memory.tests mixes long and short keys, values and locations, under a memory limit.
 - That a program with other types can be released, and gets the right answers. test/importer.sh tries list and record keys, float and uncopyable values, and float and tuple locations, in a program that says `must terminate`. slow/importer_claims.sh tries one that has claims of its own.
-- The wording of the two failures' messages.
+- The wording of the three failures' messages.
 
-The tests also compare the table with plain models, on every graph of four keys and on generated histories. They compare the three questions and the partial finish on those histories, and on random graphs of up to 30 keys.
+The tests also compare the table with plain models, on every graph of four keys and on generated histories. They compare the three questions and the partial finish on those histories, and on random graphs of up to 30 keys. Both are also run with three tables that are added to each other.
