@@ -114,32 +114,43 @@ Adding a table costs about what it would to record its uses and definitions dire
 `waits_for`, `holds_back` and `why_waiting` change nothing, and you can ask them at any time. Their time depends on the waiting entries that they pass through and those entries' mentions, and not on the size of the table. `why_waiting` looks no deeper than its chain is long. Asking about every entry of one long chain still takes quadratic time, but a partial finish covers them all in O(n log n).
 
 ## What's proved
-- A second definition of a key is refused, reports both locations and changes nothing. A first one is always accepted, and no later call changes it, though `add_table` may move it to another table.
-- An entry is complete exactly when it and everything that it leads to are defined.
-- A definition, or the addition of a table, announces just the entries that it makes complete, once each. They stay complete, and `use` completes nothing, so no entry is announced early, late or twice, in any history of calls.
-- Entries that lead to each other are always announced in one group, and a group has no others. All else that a group leads to was announced before it, in an earlier group or by an earlier call.
+Defining and announcing:
+- A key's first definition is always accepted, and never changes, though `add_table` may move it to another table. A second is refused, reports both locations and changes nothing.
 - Every use is recorded, with its place and the definition that it's in.
-- `finish` fails exactly when a key is missing, and then lists just the missing keys, each with every place that asked for it. Otherwise its map has just the definitions, and every one of them has been announced.
-- `waits_for` lists just the missing keys that a waiting entry leads to, and `holds_back` just the defined entries that lead to an undefined key, sorted and once each.
-- An entry has a chain exactly when it's waiting. Each step is a mention in the definition before it, with one of the places that it gave. The chain ends at a key that's missing now, no chain is shorter, and of those as short it has the keys that sort first.
-- A partial finish gives back every definition once, with its value: in the map if it's complete, and otherwise as held back, with where it was defined, its chain's first step and the key that its chain ends at. Nothing in the map mentions a key outside it. Both are sorted, and the missing keys are those of `missing()`.
-- If no key is defined twice, any order of the same uses and definitions finishes with the same map or the same missing keys, in the same order. It also gives the same answers to the three questions and the same partial finish, apart from the places in chains' steps, which are only tested (proved.stet).
-- `add_table` fails exactly when both tables define a key. It then lists just those keys, sorted and with both locations, and changes neither table. Otherwise the first table has just the definitions, uses and mentions of both, with its own uses first, and the second has none.
-- If no key is defined twice, tables that are added to each other, in any arrangement and with any calls in between, answer as one table does that's given the same uses and definitions. That covers the missing keys, the three questions and both finishes, again apart from the places in chains' steps (proved.stet).
-- Every call of the table's functions ends, and none panics, as long as memory lasts.
+- An entry is complete exactly when it and everything that it leads to are defined.
+- An entry is announced once, by the `define` or `add_table` that makes it complete. It then stays complete.
+- Two entries are announced in the same group exactly when they lead to each other. Everything else that they lead to is announced before them, in an earlier group or by an earlier call.
+
+The three questions:
+- `waits_for` lists just the missing keys that a waiting entry leads to. `holds_back` lists just the defined entries that lead to an undefined key. Both lists are sorted, with no repeats.
+- `why_waiting` gives a chain exactly when the entry is waiting. Each step is a real mention, at a place where the definition before it mentions that key. The chain ends at a key that's missing now. No chain is shorter, and of those as short, it has the keys that sort first.
+
+Finishing:
+- `finish` fails exactly when a key is missing. It then lists just the missing keys, each with every place that asked for it, as `missing()` does. Otherwise its map has every definition and nothing else, and all of them have been announced.
+- `finish_partial` gives back every definition once, with its value. The complete ones are in the map, and mention no key outside it. Each of the others is held back, with where it was defined, its chain's first step and the key that its chain ends at. Both are sorted by key, and the missing keys are those of `missing()`.
+
+Adding a table:
+- `add_table` fails exactly when both tables define a key. It then lists just those keys, sorted and with both locations, and changes neither table.
+- Otherwise the first table has just the definitions, uses and mentions of both, with its own uses first, and the second is empty.
+
+Order, if no key is defined twice (proved.stet):
+- The order of uses and definitions makes no difference to the missing keys, the three questions or either finish.
+- Nor does recording them in several tables and then adding those together, in any arrangement.
+
+Every call of the table's functions ends, and none panics, as long as memory lasts.
 
 The proofs stop here:
-- They're for tables with Text keys, Int values and Int locations. What's said of a single call is also proved for `List<Text>` keys with float values and locations. test/proved_types.sh checks that no function is left out. The code is the same for other types, but is only tested with them.
+- They're for tables with Text keys, Int values and Int locations. All but the two rules on order are also proved for `List<Text>` keys with float values and locations. test/proved_types.sh checks that no function is left out. Other types, including those in the examples above, run the same code but are only tested.
+- A definition may mention the same key at several places. A chain's step is proved to give one of those, but that it's the one which sorts first is only tested. So the rules on order are proved for each step's key, and only tested for its place.
 - An entry "leads to" what you pass as its mentions. Nothing checks those against its value.
 - They assume the claims of Stet's standard library, such as its Map's and its sorts'.
 
-`stet add` counts some guards and calls of `panic`. Those are checks on the package's own indexes and state, which stay in at run time. For the types above, it's proved that none of them fails.
+`stet add` counts some guards and calls of `panic`. Those are checks on the package's own indexes and state, which stay in at run time. For the types that the proofs cover, it's proved that none of them fails.
 
 Even so, a program that says `must not panic` can't call the table, since that line counts those checks. Write `must only panic explicitly`, or put `claim never panics` on your own functions. If your claims rely on the table's, your first release proves the table's again for your types, which takes a minute or two.
 
 ## What's only tested
 - The O(n log n) time. test/large.stet defines eight awkward shapes, and a table with half its keys missing, in four orders: a million keys in ascending order, and 250,000 in each of the others. It fails if a key costs 40 times what it does in a table of 500, which catches quadratic time but not an extra factor of log n.
-- Which place a step gives, when a definition mentions the next key more than once.
 - The time of the questions and the partial finish, in the same way. test/large_waiting.stet has a chain of a million entries, 500,000 small faults, and tables where a question's short answer is next to a lot that it needn't look at. It also checks that a missing key's long name adds little to a partial finish's memory.
 - The time of `add_table`, in the same way. test/large_adding.stet adds up to 500,000 small tables to one, a table whose key is very long, and two halves of a large graph. How that compares with recording directly was only measured by hand, at between a quarter and three times as long.
 - That memory is in proportion to what's passed in. tests/memory.tests mixes long and short keys, values and locations, under a memory limit.
