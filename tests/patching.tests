@@ -52,3 +52,61 @@ test "a place is patched though its key was announced earlier, but only if the k
   importer.use("barn", 7)
   expect importer.patches() == [("nest", 4), ("straw", 1), ("straw", 3)]
 }
+
+// With so few keys, steps often repeat a definition, and tables often can't be added.
+type Name = a | b | c | d | e
+type Step = use(Name) | define(Name, List<Name>) | add_next | add_previous
+type FileIndex = Int where 0 <= it <= 2
+
+// An importer, beside a plain log of what its table has accepted.
+type File {
+  importer: Importer = Importer {},
+  places: List<(Text, Int)> = [],
+  definitions: List<(Text, List<Text>)> = [],
+}
+
+fn File.use(edit self, key: Str, at: Int) {
+  @importer.use(key, at)
+  @places.push((key, at))
+}
+
+fn File.define(edit self, key: Str, at: Int, others: List<Text>) {
+  @importer.define(key, at, others.map(other => "{other}@{at}").join(" ")) catch _ { return }
+  for other in others { @places.push((other, at)) }
+  @definitions.push((key, others))
+}
+
+fn File.add(edit self, edit other: File) {
+  @importer.add(edit other.importer) catch _ { return }
+  @places.append(replace(edit other.places, []))
+  @definitions.append(replace(edit other.definitions, []))
+}
+
+// Starts from the definitions, and drops any that mentions a key that isn't left.
+fn File.complete_keys(self) -> List<Text> {
+  var left = copy @definitions
+  for _ in @definitions {
+    left = left.filter(((_, others)) => others.all(other => left.any(((key, _)) => key == other)))
+  }
+
+  left.map(((key, _)) => copy key)
+}
+
+test "each place of a complete key is patched once, and no other, after any history" (
+  steps: List<(FileIndex, Step)>,
+) {
+  var files = List.filled(3, File {})
+  for at, (index, step) in steps {
+    match step {
+      :use(key) => files[index].use(key.name, at)
+      :define(key, others) => files[index].define(key.name, at, others.map(n => Text(n.name)))
+      :add_next => files.edit_two(index, (index + 1) % 3, (a, b) => a.add(edit b))
+      :add_previous => files.edit_two(index, (index + 2) % 3, (a, b) => a.add(edit b))
+    }
+  }
+
+  for file in files {
+    complete = file.complete_keys()
+    expect file.importer.patches() == file.places.filter(((key, _)) => complete.has(key)).sorted()
+  }
+}
