@@ -17,6 +17,7 @@
 11. An importer can release a program with any types that the table accepts, unless it says `must not panic`. It only proves the package again if its own proofs rely on the table's claims.
 12. Once a table has been added, the missing keys, the three questions and both finishes answer just as if one table had been given all the same uses and definitions. Among a key's uses, the first table's stay first.
 13. Adding a table costs about what it would to record its uses and definitions straight into the first, however large the first is.
+14. The README's way of patching reaches every place of every complete key exactly once, with or without added tables.
 
 ## Other rules
 - A second definition is refused even if it has the same value and location as the first. Its mentions aren't recorded, and it stops neither finish. So the order of definitions only stops mattering when each key has one.

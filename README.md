@@ -86,6 +86,36 @@ fn main() {
 }
 ```
 
+To patch the places that refer to each key, keep one Set of the keys that you define, in whichever table. After the last use, definition and added table, and before you finish, go through the `uses` of each of those keys that's complete. That patches every place of every complete key exactly once. Don't patch when a key is announced, since a later definition or another table can still bring it more places, and it won't be announced again.
+
+```stet
+import scope/forwardrefs { Table }
+
+fn main() {
+  var farm = Table<Text, Text, Int>.new(), birds = Table<Text, Text, Int>.new()
+  var defined = Set<Text>()
+
+  farm.use("nest", 1)
+  _ = farm.define("straw", "dry stalks", 2)
+  defined.add("straw")
+
+  birds.use("straw", 11)
+  _ = birds.define("nest", "a bird's bed", 12)
+  defined.add("nest")
+
+  _ = farm.add_table(edit birds)
+
+  // There's nothing more to record or add, so each key has all its places.
+  for key in defined {
+    if farm.status(key) == :complete and farm.get(key) is some(value) {
+      // patch 11 for straw: dry stalks
+      // patch 1 for nest: a bird's bed
+      for use in farm.uses(key) { Console.print("patch {use.at} for {key}: {value}") }
+    }
+  }
+}
+```
+
 demo/main.stet is a longer example, which imports a glossary.
 
 | Call | What it does |
@@ -95,7 +125,7 @@ demo/main.stet is a longer example, which imports a glossary.
 | `add_table(edit other)` | Moves another table's definitions and uses into this one, and leaves that table empty. Among a key's uses, this table's stay first. It returns the keys that have just become complete, as `define` does, so not those that either table had already announced. If both tables define any key, it changes neither, and fails with `Conflict { duplicates }`, which has a `Duplicate` for each such key, sorted. Its `first` is in this table, and its `second` is in the other. |
 | `status(key)` | Returns `:undefined`, `:waiting` or `:complete`. |
 | `get(key)`, `defined_at(key)` | Return a defined key's value and location, even if it's still waiting. |
-| `uses(key)` | Says who has asked for a key: each place, and the key whose definition it's in, if any. That key is a `Frozen`, so read it as `use.by?.value`. Use this to patch those places when the key is announced. |
+| `uses(key)` | Says who has asked for a key: each place, and the key whose definition it's in, if any. That key is a `Frozen`, so read it as `use.by?.value`. |
 | `missing()` | Returns the keys that have been asked for but aren't defined yet, with their places. |
 | `waits_for(key)` | Returns every undefined key that an entry leads to, sorted. It's empty unless the key is waiting. |
 | `holds_back(key)` | Returns every defined entry that leads to a key, sorted. It's empty unless the key is undefined. A use outside any definition holds nothing back. |
@@ -155,6 +185,8 @@ Even so, a program that says `must not panic` can't call the table, since that l
 - The time of `add_table`, in the same way. test/large_adding.stet adds up to 500,000 small tables to one, a table whose key is very long, and two halves of a large graph. How that compares with recording directly was only measured by hand, at between a quarter and three times as long.
 - That memory is in proportion to what's passed in. tests/memory.tests mixes long and short keys, values and locations, under a memory limit.
 - That a program with other types can be released, and gets the right answers. test/importer.sh tries list and record keys, float and uncopyable values, and float and tuple locations, in a program that says `must terminate`. slow/importer_claims.sh tries one that has claims of its own.
+- That the way to patch above reaches each place of a complete key once, and no other. tests/patching.tests follows it on generated histories of three tables, with refused definitions and additions.
+- That the examples above print what their comments say (test/readme.sh).
 - The wording of the three failures' messages.
 
 The tests also compare the table with plain models, on every graph of four keys and on generated histories. They compare the three questions and the partial finish on those histories, and on random graphs of up to 30 keys. Both are also run with three tables that are added to each other.
