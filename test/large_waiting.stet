@@ -116,6 +116,25 @@ fn check_long_key(size: Int) {
   if table.finish_partial().held_back.size != size / 2 + 1 { panic("an entry is lost") }
 }
 
+// An index mentions every undefined page, and home mentions the index.
+fn check_broken_links(size: Int, is_index_added: Bool) {
+  var table = Table<Text, Int, Int>.new(), other = Table<Text, Int, Int>.new()
+  pages = List.filled_by(size, n => "page {n}")
+  edit with_index = if is_index_added { other } else { table }
+  _ = with_index.define("index", 0, 0, pages.map(page => Mention { key: page, at: 0 }))
+  _ = table.define("home", 0, 0, [Mention { key: "index", at: 0 }])
+  if is_index_added { _ = table.add_table(edit other) }
+  if pages.any(page => table.holds_back(page) != ["home", "index"]) {
+    panic("a page holds back the wrong entries")
+  }
+
+  if table.define(pages[0], 0, 0) != [[pages[0]]] { panic("the wrong keys were announced") }
+  if not table.holds_back(pages[0]).is_empty() { panic("a defined key holds something back") }
+  if pages[1..].any(page => table.holds_back(page) != ["home", "index"]) {
+    panic("a page no longer holds back the right entries")
+  }
+}
+
 fn peak_megabytes() -> Int {
   :ok(_, _, bytes) = unix.Process.resource_usage() else panic("the peak can't be read")
   bytes >> 20
@@ -150,4 +169,6 @@ fn main() {
   check_time("short chains", 250_000, check_short_chains)
   check_time("a crowded table", 250_000, check_crowded)
   check_time("a long key", 500_000, check_long_key)
+  check_time("broken links", 100_000, size => check_broken_links(size, false))
+  check_time("broken links in an added table", 100_000, size => check_broken_links(size, true))
 }
