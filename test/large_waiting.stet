@@ -3,6 +3,7 @@
 // It fails if a key costs much more in a large table than in a small one of the same shape, or if a
 // long name makes a partial finish take much more memory.
 import forwardrefs { Mention, Table }
+import random
 import unix
 import ./growth { check_growth }
 
@@ -135,6 +136,41 @@ fn check_broken_links(size: Int, is_index_added: Bool) {
   }
 }
 
+// Draws a graph of eight keys, and records it in two tables that are then added. Each entry also
+// has `padding` mentions, mixed in with its own, that don't lead to any of the eight. They're of
+// undefined, waiting and complete keys, and some repeat.
+fn padded_graph(seed: u32, padding: Int) -> Numbers {
+  var rng = random.new(seed), padding_rng = random.new(seed)
+  var tables = List.filled(2, Numbers.new())
+  for key in 0..8 {
+    if rng.below(3) == 0 { continue }
+    var others = List.filled_by(1 + rng.below(4), _ => Int(rng.below(8)))
+    for n in 1..=padding { others.push(-1 - padding_rng.below(n)) }
+    padding_rng.shuffle(edit others)
+    define(edit tables[rng.below(2)], key, others)
+  }
+
+  for n in 1..=padding {
+    edit table = tables[padding_rng.below(2)]
+    match padding_rng.below(3) {
+      0 => define(edit table, -n, [])
+      1 => define(edit table, -n, [-n - 1])
+      else => table.use(n % 8, n)
+    }
+  }
+
+  _ = tables[0].add_table(edit tables[1])
+  tables.remove(0)
+}
+
+// The padding grows with the number of questions, so they mustn't spend any time on it.
+fn check_unrelated_mentions(size: Int, seed: u32) {
+  (plain, padded) = (padded_graph(seed, 0), padded_graph(seed, size))
+  for n in 0..size {
+    if padded.holds_back(n % 8) != plain.holds_back(n % 8) { panic("padding changed an answer") }
+  }
+}
+
 fn peak_megabytes() -> Int {
   :ok(_, _, bytes) = unix.Process.resource_usage() else panic("the peak can't be read")
   bytes >> 20
@@ -169,6 +205,14 @@ fn main() {
   check_time("short chains", 250_000, check_short_chains)
   check_time("a crowded table", 250_000, check_crowded)
   check_time("a long key", 500_000, check_long_key)
+  for seed in 0..10 {
+    check_time(
+      "unrelated mentions, graph {seed}",
+      100_000,
+      size => check_unrelated_mentions(size, u32(seed)),
+    )
+  }
+
   check_time("broken links", 100_000, size => check_broken_links(size, false))
   check_time("broken links in an added table", 100_000, size => check_broken_links(size, true))
 }
