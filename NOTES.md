@@ -13,7 +13,7 @@
 7. An entry is waiting exactly when it has a chain. That chain is made of real mentions, ends at a key that's missing now, and is a shortest one.
 8. The final map, the missing keys, the answers to the three questions and the partial finish don't depend on the order of definitions.
 9. Every call ends without a panic. Recording n keys and uses, and either finish, take O(n log n) time in any order. Memory is in proportion to the bytes that are passed in.
-10. A question changes nothing. Its time depends on the waiting entries that it passes through and their mentions, and not on the size of the table.
+10. A question changes nothing. Its time depends on the waiting entries that it passes through and their mentions, and not on the size of the table. Asking what a key holds back costs nothing for mentions that don't lead to it.
 11. An importer can release a program with any types that the table accepts, unless it says `must not panic`. It only proves the package again if its own proofs rely on the table's claims.
 12. Once a table has been added, the missing keys, the three questions and both finishes answer just as if one table had been given all the same uses and definitions. Among a key's uses, the first table's stay first.
 13. Adding a table costs about what it would to record its uses and definitions straight into the first, however large the first is.

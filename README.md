@@ -141,7 +141,7 @@ Recording n keys and uses takes O(n log n) time in all, whatever their order, an
 
 Adding a table costs about what it would to record its uses and definitions directly, however large the table that it's added to. So add the smaller to the larger. Making 200,000 tables of one entry each, and adding them all, took under a second.
 
-`waits_for`, `holds_back` and `why_waiting` change nothing, and you can ask them at any time. Their time depends on the waiting entries that they pass through and those entries' mentions, and not on the size of the table. `why_waiting` looks no deeper than its chain is long. Asking about every entry of one long chain still takes quadratic time, but a partial finish covers them all in O(n log n).
+`waits_for`, `holds_back` and `why_waiting` change nothing, and you can ask them at any time. Their time doesn't depend on the size of the table. For `holds_back`, it depends on the entries that it lists and the mentions that lead from them to the key, and not on what else they mention. For the other two, it depends on the waiting entries that they pass through and all those entries' mentions, though `why_waiting` looks no deeper than its chain is long. So asking for every entry's chain can take quadratic time, as in one long chain, or when each page leads through one large index. A partial finish covers them all in O(n log n).
 
 ## What's proved
 Defining and announcing:
@@ -181,7 +181,7 @@ Even so, a program that says `must not panic` can't call the table, since that l
 
 ## What's only tested
 - The O(n log n) time. test/large.stet defines eight awkward shapes, and a table with half its keys missing, in four orders: a million keys in ascending order, and 250,000 in each of the others. It fails if a key costs 40 times what it does in a table of 500, which catches quadratic time but not an extra factor of log n.
-- The time of the questions and the partial finish, in the same way. test/large_waiting.stet has a chain of a million entries, 500,000 small faults, and tables where a question's short answer is next to a lot that it needn't look at. It also checks that a missing key's long name adds little to a partial finish's memory.
+- The time of the questions and the partial finish, in the same way. test/large_waiting.stet has a chain of a million entries, 500,000 small faults, and tables where a question's short answer is next to a lot that it needn't look at. Those include an index of 100,000 broken links, and random graphs whose entries each have 100,000 other mentions. It also checks that a missing key's long name adds little to a partial finish's memory.
 - The time of `add_table`, in the same way. test/large_adding.stet adds up to 500,000 small tables to one, a table whose key is very long, and two halves of a large graph. How that compares with recording directly was only measured by hand, at between a quarter and three times as long.
 - That memory is in proportion to what's passed in. tests/memory.tests mixes long and short keys, values and locations, under a memory limit.
 - That a program with other types can be released, and gets the right answers. test/importer.sh tries list and record keys, float and uncopyable values, and float and tuple locations, in a program that says `must terminate`. slow/importer_claims.sh tries one that has claims of its own.

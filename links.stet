@@ -1,33 +1,44 @@
 // Keeps the mentions that entries wait on, so that they can be followed in either direction.
 //
-// The table already spends as little as 16 bytes on a mention, and this may only add a quarter to
-// that. So a link is three varints, each the difference from the link before, and there are no
-// lists going backward. Instead a node knows the last node that linked to it, and each link names
-// the one before.
+// The table already spends as little as 16 bytes on a mention, and this may only add about a
+// quarter to that. So a link is two varints, each the difference from the link before.
+//
+// Going backward mustn't read a source's other links, which may be very many. So each link also has
+// a backlink, which can be read by itself. A node knows where its last backlink is, and each says
+// how far back the one before is.
 
 part proofs/links
 
 import leb128
-import ./completion { has_no_repeats }
+
+// The backlinks that begin in the same block of this many bytes share a usual source.
+const block_size = 128
 
 // A mention of the node `to`. That node had `use_count` uses once the whole definition had been
-// recorded, so the definition's own are the last of those. `earlier` is the node that had last
-// linked to it, or the link's own node if none had.
-pub type Link { pub readonly to: Size, pub readonly use_count: Size, earlier: Size }
+// recorded, so the definition's own are the last of those.
+pub type Link { pub readonly to: Size, pub readonly use_count: Size }
+
+// A link, as its target sees it. It's `gap` bytes after that target's previous backlink, or the gap
+// is 0 if there's none.
+type Backlink { source: Size, gap: Size }
 
 // A node has `count` links, which begin at `start` in the bytes.
-type Node { start: Size = 0, count: Size = 0, last_source: Size? = none }
+type Node { start: Size = 0, count: Size = 0, last_backlink: Size? = none }
 
 // Nodes are numbered as the tracker's are. `last` is the link at the end of the bytes.
 pub type Links {
   nodes: List<Node>,
   bytes: List<u8>,
   last: Link,
+  backlinks: List<u8>,
+  usual_sources: List<Size>,                           // The source of each block's first backlink.
   pub readonly outgoing: ProofOnly<List<List<Link>>>,  // Each node's links.
-  pub readonly incoming: ProofOnly<List<List<Size>>>,  // The nodes that link to each, oldest first.
+  pub readonly incoming: ProofOnly<List<List<Size>>>,  // The source of each link to each node.
+  positions: ProofOnly<List<List<Size>>>,              // Where the backlinks of those begin.
   pub readonly latest: ProofOnly<Size>,                // The node whose links were added last.
 }
   claim @outgoing.size == @nodes.size and @incoming.size == @nodes.size
+  claim @positions.size == @nodes.size
 
   // The bytes hold each node's links, and the latest node's are at the end.
   claim every n, node in @nodes {
@@ -38,19 +49,22 @@ pub type Links {
       and @nodes[@latest].start + packed(@latest, @outgoing[@latest]).size == @bytes.size
   }
 
-  // Each node's sources are just the nodes that link to it, and each names the one before.
+  // Each node's sources are just the nodes that link to it.
   claim every source, links in @outgoing {
     every link in links { link.to < @nodes.size and @incoming[link.to].has(source) }
   }
   claim every target, sources in @incoming {
-    has_no_repeats(sources) and sources.last() == @nodes[target].last_source
-  }
-  claim every target, sources in @incoming {
-    every i, source in sources {
-      source < @nodes.size and earlier_of(@outgoing[source], target) == sources[max(i - 1, 0)]
+    every source in sources {
+      source < @nodes.size and any link in @outgoing[source] { link.to == target }
     }
   }
-  claim every sources in @incoming { not sources.has(@latest) or sources.last() == @latest }
+
+  // Each node's backlinks list them.
+  claim @backlinks.size < (@usual_sources.size + 1) * block_size
+  claim every target, node in @nodes {
+    node.last_backlink == @positions[target].last()
+      and are_listed(@incoming[target], @positions[target], @backlinks, @usual_sources)
+  }
 
 internal fn Links.new() -> Links {
   claim result.outgoing.is_empty()
@@ -59,8 +73,11 @@ internal fn Links.new() -> Links {
     nodes: [],
     bytes: [],
     last: origin(0),
+    backlinks: [],
+    usual_sources: [],
     outgoing: proof_only([]),
     incoming: proof_only([]),
+    positions: proof_only([]),
     latest: proof_only(0),
   }
 }
@@ -80,6 +97,7 @@ internal fn Links.grow_to(edit self, size: Size) {
 
     @outgoing = proof_only(@outgoing + [[]])
     @incoming = proof_only(@incoming + [[]])
+    @positions = proof_only(@positions + [[]])
     @nodes.push(Node {})
   }
 }
@@ -100,20 +118,20 @@ internal inline fn Links.add(edit self, source: Size, to: Size, use_count: Size)
     @last = origin(source)
   }
 
-  link = Link { to, use_count, earlier: @nodes[to].last_source else source }
+  link = Link { to, use_count }
   write(edit @bytes, link, @last)
   @last = link
   @latest = proof_only(source)
   @outgoing = proof_only(@outgoing.with_item_at(source, @outgoing[source] + [link]))
-  @incoming = proof_only(
-    if @nodes[to].last_source == source {
-      @incoming
-    } else {
-      @incoming.with_item_at(to, @incoming[to] + [source])
-    }
-  )
   @nodes[source].count += 1
-  @nodes[to].last_source = source
+
+  at = @backlinks.size
+  if @usual_sources.size <= at / block_size { @usual_sources.push(source) }
+  backlink = Backlink { source, gap: at - (@nodes[to].last_backlink else at) }
+  write_backlink(edit @backlinks, backlink, @usual_sources[at / block_size])
+  @nodes[to].last_backlink = at
+  @incoming = proof_only(@incoming.with_item_at(to, @incoming[to] + [source]))
+  @positions = proof_only(@positions.with_item_at(to, @positions[to] + [at]))
 }
 
 // Returns a node's links, in the order that they were added.
@@ -135,67 +153,45 @@ internal fn Links.from(self, source: Size) -> List<Link> {
   links
 }
 
-// What a search has unpacked so far, so that it unpacks each node once, however many of that node's
-// links it follows. It has the `earlier` of each source and target.
-pub type Unpacked { earlier: Map<(Size, Size), Size> }
-
-internal fn Unpacked.new() -> Unpacked {
-  claim result.is_empty()
-
-  Unpacked { earlier: Map() }
-}
-
-// Returns the nodes that link to a node, latest first.
-internal fn Links.sources(self, target: Size, edit unpacked: Unpacked) -> List<Size> {
-  proved require target < @outgoing.size and unpacked.is_from(self)
-  claim result == @incoming[target].reversed() and unpacked.is_from(self)
+// Returns the nodes that link to a node, latest first. It only reads that node's backlinks.
+internal fn Links.sources(self, target: Size) -> List<Size> {
+  proved require target < @outgoing.size
+  claim every source in result { @incoming[target].has(source) }
+  claim every source in @incoming[target] { result.has(source) }
 
   spec all = @incoming[target]
-  proof pigeonhole_in_range(all, node => node, 0, @nodes.size)
-  var sources = List<Size>(), source = @nodes[target].last_source else return []
+  spec positions = @positions[target]
+  var sources = List<Size>(), at = @nodes[target].last_backlink else return []
+  spec var i = all.size - 1
+  loop {
+    decreases at
+    invariant 0 <= i < all.size and at == positions[i]
+    invariant every source in sources { all.has(source) }
+    invariant every j in i + 1..all.size { sources.has(all[j]) }
 
-  // No node is listed twice.
-  for done in 0..@nodes.size {
-    invariant done < all.size and source == all[all.size - 1 - done]
-    invariant sources == all.reversed()[..done] and unpacked.is_from(self)
+    Backlink { source, gap } = read_backlink(
+      @backlinks,
+      at,
+      @usual_sources[at / block_size],
+      proof_only(backlink_of(all, positions, i)),
+    )
 
-    sources.push(source)
-    earlier = @earlier(source, target, edit unpacked)
-    if earlier == source { break }
-    source = earlier
+    // A source's links are added together, so its repeats are next to each other.
+    if sources.last() != source { sources.push(source) }
+    if gap == 0 { return sources }
+    at -= gap
+    spec i -= 1
   }
-
-  sources
-}
-
-// Returns the `earlier` of a node's first link to a target.
-fn Links.earlier(self, source: Size, target: Size, edit unpacked: Unpacked) -> Size {
-  proved require source < @outgoing.size and unpacked.is_from(self)
-  proved require earlier_of(@outgoing[source], target) is not none
-  claim earlier_of(@outgoing[source], target) == result and unpacked.is_from(self)
-
-  if not unpacked.earlier.has((source, target)) {
-    links = @from(source)
-    for done, link in links {
-      invariant unpacked.is_from(self)
-      invariant every before in links[..done] { unpacked.earlier.has((source, before.to)) }
-
-      _ = unpacked.earlier.position_or_insert((source, link.to), link.earlier)
-    }
-  }
-
-  unpacked.earlier[(source, target)]
 }
 
 // What a node's first link is written as the difference from.
-fn origin(source: Size) -> Link { Link { to: source, use_count: 0, earlier: source } }
+fn origin(source: Size) -> Link { Link { to: source, use_count: 0 } }
 
 inline fn write(edit bytes: List<u8>, link: Link, before: Link) {
   claim bytes == old bytes + packed_link(link, before)
 
   leb128.put_zigzag(edit bytes, link.to - before.to)
   leb128.put_zigzag(edit bytes, link.use_count - before.use_count)
-  leb128.put_zigzag(edit bytes, link.earlier - before.earlier)
 }
 
 fn read_link(bytes: [u8], edit at: Int, before: Link, link: ProofOnly<Link>) -> Link {
@@ -204,8 +200,7 @@ fn read_link(bytes: [u8], edit at: Int, before: Link, link: ProofOnly<Link>) -> 
 
   to = read_number(bytes, edit at, before.to, proof_only(link.to))
   use_count = read_number(bytes, edit at, before.use_count, proof_only(link.use_count))
-  earlier = read_number(bytes, edit at, before.earlier, proof_only(link.earlier))
-  Link { to, use_count, earlier }
+  Link { to, use_count }
 }
 
 fn read_number(bytes: [u8], edit at: Int, before: Size, number: ProofOnly<Size>) -> Size {
@@ -215,12 +210,34 @@ fn read_number(bytes: [u8], edit at: Int, before: Size, number: ProofOnly<Size>)
   before + leb128.from_zigzag(leb128.read(bytes, edit at) else panic("a link was written here"))
 }
 
-// The claims above are written in terms of these definitions, which are never compiled.
+// The first varint is twice the gap, plus one if the source is unusual and so has to follow. That
+// leaves the source out of nearly all of a long definition's backlinks.
+inline fn write_backlink(edit bytes: List<u8>, backlink: Backlink, usual_source: Size) {
+  claim bytes == old bytes + packed_backlink(backlink, usual_source)
 
-pub spec fn Unpacked.is_empty(self) -> Bool { @earlier.is_empty() }
-
-pub spec fn Unpacked.is_from(self, links: Links) -> Bool {
-  every pair, earlier in @earlier {
-    pair.0 < links.outgoing.size and earlier_of(links.outgoing[pair.0], pair.1) == earlier
+  is_unusual = backlink.source != usual_source
+  leb128.put(edit bytes, u64(2 * backlink.gap + Int(is_unusual)))
+  if is_unusual {
+    leb128.put_zigzag(edit bytes, backlink.source - usual_source)
   }
+}
+
+fn read_backlink(
+  bytes: [u8],
+  start: Size,
+  usual_source: Size,
+  backlink: ProofOnly<Backlink>,
+) -> Backlink {
+  proved require appears_at(bytes, packed_backlink(backlink, usual_source), start)
+  claim result == backlink
+
+  var at: Int = start
+  first = Int(leb128.read(bytes, edit at) else panic("a backlink was written here"))
+  source = if first % 2 == 0 {
+    usual_source
+  } else {
+    read_number(bytes, edit at, usual_source, proof_only(backlink.source))
+  }
+
+  Backlink { source, gap: first / 2 }
 }

@@ -5,7 +5,7 @@
 part proofs/tracing
 
 import ./completion { Tracker, has_no_repeats }
-import ./links { Link, Links, Unpacked }
+import ./links { Link, Links }
 import ./paths { leads_to }
 import ./search { Search, is_nearest_first }
 
@@ -49,12 +49,12 @@ internal fn distances_to(undefined: [Size], links: Links, tracker: Tracker) -> M
     }
   }
 
-  var search = Search.new(undefined, links.incoming), unpacked = Unpacked.new()
+  var search = Search.new(undefined, links.incoming)
   for pass in 0..tracker.size() {
     invariant search.done == pass and search.graph == links.incoming and search.starts == undefined
 
     node = search.next() else break
-    search.follow(links.sources(node, edit unpacked))
+    search.follow(links.sources(node))
   }
 
   proof {
