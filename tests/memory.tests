@@ -78,3 +78,48 @@ test "adding a table doesn't store a long key again for each of its mentions" {
 
   expect count == 20_000
 }
+
+type Page = [u8; 16_384]
+type Pages = Table<Int, Page, Int>
+
+fn pages_used(count: Int) -> Pages {
+  var table = Pages.new()
+  for key in 0..count { table.use(key, key) }
+  table
+}
+
+// Room for a value for each of these keys would take 1,600 MB.
+const hundred_megabytes = tasks.Limits { memory: 100_000_000 }
+
+test "a key that's only used takes no room for a value" {
+  expect tasks.isolated(limits: hundred_megabytes, () => pages_used(100_000).missing().size)
+    == 100_000
+}
+
+test "nor does it when its table is added to another, which is finished partly" {
+  count = tasks.isolated(limits: hundred_megabytes, () => {
+    var table = Pages.new(), other = pages_used(100_000)
+    _ = table.add_table(edit other)
+    table.finish_partial().missing.size
+  })
+
+  expect count == 100_000
+}
+
+test "nor does a key that's only mentioned" {
+  (missing, held_back) = tasks.isolated(limits: hundred_megabytes, () => {
+    var table = Pages.new()
+    _ = table.define(-1, [7; 16_384], 0, List.filled_by(100_000, key => Mention<Int, Int> {
+      key,
+      at: key,
+    }))
+
+    partial = table.finish_partial()
+    (
+      partial.missing.size,
+      partial.held_back.map(held => (held.key, held.value.count(byte => byte == 7))),
+    )
+  })
+
+  expect missing == 100_000 and held_back == [(-1, 16_384)]
+}
