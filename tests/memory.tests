@@ -123,3 +123,52 @@ test "nor does a key that's only mentioned" {
 
   expect missing == 100_000 and held_back == [(-1, 16_384)]
 }
+
+// A step uses or mentions up to 255 keys, which are twice as far apart as the step before's. So
+// some are new and some aren't.
+type PageStep = use(u8) | define(Letter, u8) | start_table | add_table
+type PageSteps = List<PageStep> where it.size <= 8
+
+// A value counts in full, and each use or mention as 200 bytes.
+fn PageStep.bytes(self) -> Int {
+  match self {
+    :use(count) => 200 * Int(count)
+    :define(_, count) => 16_384 + 200 * Int(count)
+    :start_table | :add_table => 0
+  }
+}
+
+// Takes each step in the latest table. It returns how many things all the answers listed.
+fn run_pages(steps: [PageStep]) -> Int {
+  var table = Pages.new(), earlier = List<Pages>(), listed = 0
+  for n, step in steps {
+    match step {
+      :use(count) => for at in 0..Int(count) { table.use(at << n, at) }
+      :define(key, count) => {
+        mentions = List.filled_by(count, at => Mention<Int, Int> { key: at << n, at })
+        listed += (table.define(key, [0; 16_384], 0, mentions) catch _ { continue }).size
+      }
+      :start_table => earlier.push(replace(edit table, Pages.new()))
+      :add_table => if earlier.pop() is some(popped) {
+        var other = popped
+        listed += (table.add_table(edit other) catch _ { continue }).size
+      }
+    }
+
+    for key in 0..4 {
+      listed += table.waits_for(key).size + table.holds_back(key).size + table.why_waiting(key).size
+    }
+  }
+
+  listed += (copy table).finish_partial().held_back.size
+
+  values = table.finish() catch unresolved { return listed + unresolved.missing.size }
+  listed + values.size
+}
+
+test "memory follows the values that are passed, and not the size of their type" (
+  steps: PageSteps,
+) {
+  memory = (1 << 20) + 6 * steps.sum(step => step.bytes())
+  _ = tasks.isolated(limits: tasks.Limits { memory }, () => run_pages(steps))
+}
