@@ -12,7 +12,7 @@
 6. A partial finish gives back every definition exactly once: in the map if it was announced, and otherwise as held back. Nothing in that map mentions a key outside it.
 7. An entry is waiting exactly when it has a chain. That chain is made of real mentions, ends at a key that's missing now, and is a shortest one.
 8. The final map, the missing keys, the answers to the three questions and the partial finish don't depend on the order of definitions.
-9. Every call ends without a panic. Recording n keys and uses, and either finish, take O(n log n) time in any order. Memory is in proportion to the bytes that are passed in.
+9. Every call ends without a panic. Recording n keys and uses, and either finish, take O(n log n) time in any order. Memory is in proportion to the bytes that are passed in, however large the type of a value is.
 10. A question changes nothing. Its time depends on the waiting entries that it passes through and their mentions, and not on the size of the table. Asking what a key holds back costs nothing for mentions that don't lead to it.
 11. An importer can release a program with any types that the table accepts, unless it says `must not panic`. It only proves the package again if its own proofs rely on the table's claims.
 12. Once a table has been added, the missing keys, the three questions and both finishes answer just as if one table had been given all the same uses and definitions. Among a key's uses, the first table's stay first.

@@ -137,7 +137,7 @@ The table doesn't look inside a value, so pass every key that it refers to as a 
 
 The map, the missing keys and their places are all sorted, so keys and locations need `<`. Text, numbers and tuples such as `(file, line)` have it, and so does a record that says `is Ordered`. A value can be of any type that owns its data, even one that can't be copied.
 
-Recording n keys and uses takes O(n log n) time in all, whatever their order, and nothing is recursive. Memory is in proportion to the bytes that you pass in. A million integer keys took under a second as a chain or a ring, and about four seconds with three random mentions each, in about 460 MB. With URLs for keys and `(file, line)` for locations, the last took under six seconds and 800 MB. `missing()` looks at every key, so don't call it after each definition.
+Recording n keys and uses takes O(n log n) time in all, whatever their order, and nothing is recursive. Memory is in proportion to the bytes that you pass in, however large the type of a value is. A million integer keys took under a second as a chain or a ring, and about four seconds with three random mentions each, in about 460 MB. With URLs for keys and `(file, line)` for locations, the last took under six seconds and 800 MB. `missing()` looks at every key, so don't call it after each definition.
 
 Adding a table costs about what it would to record its uses and definitions directly, however large the table that it's added to. So add the smaller to the larger. Making 200,000 tables of one entry each, and adding them all, took under a second.
 
@@ -183,7 +183,7 @@ Even so, a program that says `must not panic` can't call the table, since that l
 - The O(n log n) time. test/large.stet defines eight awkward shapes, and a table with half its keys missing, in four orders: a million keys in ascending order, and 250,000 in each of the others. It fails if a key costs 40 times what it does in a table of 500, which catches quadratic time but not an extra factor of log n.
 - The time of the questions and the partial finish, in the same way. test/large_waiting.stet has a chain of a million entries, 500,000 small faults, and tables where a question's short answer is next to a lot that it needn't look at. Those include an index of 100,000 broken links, and random graphs whose entries each have 100,000 other mentions. It also checks that a missing key's long name adds little to a partial finish's memory.
 - The time of `add_table`, in the same way. test/large_adding.stet adds up to 500,000 small tables to one, a table whose key is very long, and two halves of a large graph. How that compares with recording directly was only measured by hand, at between a quarter and three times as long.
-- That memory is in proportion to what's passed in. tests/memory.tests mixes long and short keys, values and locations, under a memory limit.
+- That memory is in proportion to what's passed in. tests/memory.tests mixes long and short keys, values and locations, and tries values of 16,384 bytes that most keys never get, under a memory limit.
 - That a program with other types can be released, and gets the right answers. test/importer.sh tries list and record keys, float and uncopyable values, and float and tuple locations, in a program that says `must terminate`. slow/importer_claims.sh tries one that has claims of its own.
 - That the way to patch above reaches each place of a complete key once, and no other. tests/patching.tests follows it on generated histories of three tables, with refused definitions and additions.
 - That the examples above print what their comments say (test/readme.sh).

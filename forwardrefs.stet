@@ -74,8 +74,11 @@ pub data Partial<K: Key + Owned, V, L> {
 // A node's chain, in brief. An undefined node's has no steps, and ends at its own key.
 type Route<K: Owned, L> { key: Frozen<K>, first_step: Mention<Frozen<K>, L>?, ends_at: Frozen<K> }
 
-type Definition<V, L> { value: V, at: L }
-type Slot<K: Owned, V, L> { definition: Definition<V, L>? = none, uses: List<Use<K, L>> = [] }
+// A field named `value` would clash with a Box's own.
+type Definition<V, L> { contents: V, at: L }
+
+// The definition is boxed so that a key without one takes no room for a value, which may be large.
+type Slot<K: Owned, V, L> { definition: Box<Definition<V, L>>? = none, uses: List<Use<K, L>> = [] }
 
 // Where another table's slots have gone. Its node n is `nodes[n]` here, and that node's uses come
 // after `earlier_uses[n]` of this table's own.
@@ -218,7 +221,7 @@ pub fn Table.define(
   node = @slots.position_or_insert(key, Slot {})
   @tracker.grow_to(@slots.size)
   @links.grow_to(@slots.size)
-  @slots.value_at(node).definition = Definition { value, at }
+  @slots.value_at(node).definition = Box.of(Definition { contents: value, at })
   proof uses_last(recorded.links.outgoing, recorded.slots, @links.outgoing, @slots)
   prove every to in mentioned {
     ends_with_uses_by(@slots.value_at(to).uses, mentioned.count_of(to), key)
@@ -544,7 +547,7 @@ pub fn Table.get(self, key: K) -> read V? {
   claim never panics
   claim terminates
 
-  @slots.get(key)?.definition?.value
+  @slots.get(key)?.definition?.contents
 }
 
 pub fn Table.defined_at(self, key: K) -> read L? {
@@ -778,11 +781,11 @@ pub fn Table.finish(take self) -> Map<K, V> fails Unresolved<K, L> {
     invariant values.size == done
     invariant every i in 0..done {
       values.key_at(i) == sorted[i].0
-        and identical(some(values.value_at(i)), sorted[i].1.definition?.value)
+        and identical(some(values.value_at(i)), sorted[i].1.definition?.contents)
     }
 
     definition = take slot.definition else panic("no key is missing")
-    values[key] = take definition.value
+    values[key] = take definition.contents
   }
 
   values
@@ -848,7 +851,7 @@ pub fn Table.finish_partial(take self) -> Partial<K, V, L> {
         or any held in held_back { held.key == table.slots.key_at(n) }
     }
 
-    Definition { value, at } = take slot.definition else continue
+    Definition { contents: value, at } = take slot.definition else continue
     if routes[node] is some(Route { first_step: some(first_step), ends_at, .. }) {
       held_back.push(HeldBack { key, value, at, first_step, ends_at })
     } else {
