@@ -113,23 +113,27 @@ internal inline fn Links.add(edit self, source: Size, to: Size, use_count: Size)
     and link.use_count == use_count
     and @outgoing[source] == (old @outgoing)[source] + [link]
 
-  if @nodes[source].count == 0 {
-    @nodes[source].start = @bytes.size
+  edit node = @nodes[source]
+  if node.count == 0 {
+    node.start = @bytes.size
     @last = origin(source)
   }
 
+  node.count += 1
   link = Link { to, use_count }
   write(edit @bytes, link, @last)
   @last = link
   @latest = proof_only(source)
   @outgoing = proof_only(@outgoing.with_item_at(source, @outgoing[source] + [link]))
-  @nodes[source].count += 1
 
   at = @backlinks.size
+  earlier = replace(edit @nodes[to].last_backlink, at) else at
   if @usual_sources.size <= at / block_size { @usual_sources.push(source) }
-  backlink = Backlink { source, gap: at - (@nodes[to].last_backlink else at) }
-  write_backlink(edit @backlinks, backlink, @usual_sources[at / block_size])
-  @nodes[to].last_backlink = at
+  write_backlink(
+    edit @backlinks,
+    Backlink { source, gap: at - earlier },
+    @usual_sources[at / block_size],
+  )
   @incoming = proof_only(@incoming.with_item_at(to, @incoming[to] + [source]))
   @positions = proof_only(@positions.with_item_at(to, @positions[to] + [at]))
 }
@@ -215,9 +219,10 @@ fn read_number(bytes: [u8], edit at: Int, before: Size, number: ProofOnly<Size>)
 inline fn write_backlink(edit bytes: List<u8>, backlink: Backlink, usual_source: Size) {
   claim bytes == old bytes + packed_backlink(backlink, usual_source)
 
-  is_unusual = backlink.source != usual_source
-  leb128.put(edit bytes, u64(2 * backlink.gap + Int(is_unusual)))
-  if is_unusual {
+  if backlink.source == usual_source {
+    leb128.put(edit bytes, 2 * u64(backlink.gap))
+  } else {
+    leb128.put(edit bytes, 2 * u64(backlink.gap) + 1)
     leb128.put_zigzag(edit bytes, backlink.source - usual_source)
   }
 }
