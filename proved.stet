@@ -216,7 +216,47 @@ pub fn takes_lists_and_floats(
 ) -> Bool {
   claim succeeds and result
 
-  var table = Table<List<Text>, F64, F64>.new()
+  takes_definition(key, value, at, mentions)
+}
+
+// Whether a table of those types is taken in by an empty one, which announces nothing again.
+pub fn adds_lists_and_floats(take other: Table<List<Text>, F64, F64>, key: List<Text>) -> Bool {
+  claim succeeds and result
+
+  is_taken_in(other, key)
+}
+
+// Whether both are true of keys that hold an empty tuple. The prover needs help to see that one of
+// those can stand in for another that's equal to it.
+pub fn takes_empty_tuples(
+  key: (Text, ()),
+  mentions: [Mention<(Text, ()), Int>],
+  take other: Table<(Text, ()), Int, Int>,
+) -> Bool {
+  claim succeeds and result
+
+  takes_definition(key, 0, 0, mentions) and is_taken_in(other, key)
+}
+
+// Whether they're true of the empty tuple itself.
+pub fn takes_the_empty_tuple(
+  mentions: [Mention<(), Int>],
+  take other: Table<(), Int, Int>,
+) -> Bool {
+  claim succeeds and result
+
+  takes_definition((), 0, 0, mentions) and is_taken_in(other, ())
+}
+
+fn takes_definition<K: Key + Ordered + Copy + Owned, V: Copy + Owned, L: Ordered + Copy + Owned>(
+  key: K,
+  value: V,
+  at: L,
+  mentions: [Mention<K, L>],
+) -> Bool {
+  claim succeeds and result
+
+  var table = Table<K, V, L>.new()
   _ = table.define(key, value, at, mentions)
   table.use(key, at)
   if table.status(key) == :undefined or table.uses(key).is_empty() { return false }
@@ -231,11 +271,13 @@ pub fn takes_lists_and_floats(
   values.has(key)
 }
 
-// Whether a table of those types is taken in by an empty one, which announces nothing again.
-pub fn adds_lists_and_floats(take other: Table<List<Text>, F64, F64>, key: List<Text>) -> Bool {
+fn is_taken_in<K: Key + Ordered + Copy + Owned, V: Owned, L: Ordered + Copy + Owned>(
+  take other: Table<K, V, L>,
+  key: K,
+) -> Bool {
   claim succeeds and result
 
-  var table = Table<List<Text>, F64, F64>.new()
+  var table = Table<K, V, L>.new()
   (was_defined, was_complete) = (other.get(key) is not none, other.status(key) == :complete)
   groups = table.add_table(edit other)
   (table.get(key) is not none) == was_defined
