@@ -170,7 +170,7 @@ Order, if no key is defined twice (proved.stet):
 Every call of the table's functions ends, and none panics, as long as memory lasts.
 
 The proofs stop here:
-- They're for tables with Text keys, Int values and Int locations. All but the two rules on order are also proved for `List<Text>` keys with float values and locations. test/proved_types.sh checks that no function is left out. Other types, including those in the examples above, run the same code but are only tested.
+- They're for tables with Text keys, Int values and Int locations. All but the two rules on order are also proved for `List<Text>` keys with float values and locations, and for `()` and `(Text, ())` keys. test/proved_types.sh checks that no function is left out. Other types, including those in the examples above, run the same code but are only tested.
 - A definition may mention the same key at several places. A chain's step is proved to give one of those, but that it's the one which sorts first is only tested. So the rules on order are proved for each step's key, and only tested for its place.
 - An entry "leads to" what you pass as its mentions. Nothing checks those against its value.
 - They assume the claims of Stet's standard library, such as its Map's and its sorts'.
@@ -184,7 +184,7 @@ Even so, a program that says `must not panic` can't call the table, since that l
 - The time of the questions and the partial finish, in the same way. test/large_waiting.stet has a chain of a million entries, 500,000 small faults, and tables where a question's short answer is next to a lot that it needn't look at. Those include an index of 100,000 broken links, and random graphs whose entries each have 100,000 other mentions. It also checks that a missing key's long name adds little to a partial finish's memory.
 - The time of `add_table`, in the same way. test/large_adding.stet adds up to 500,000 small tables to one, a table whose key is very long, and two halves of a large graph. How that compares with recording directly was only measured by hand, at between a quarter and three times as long.
 - That memory is in proportion to what's passed in. tests/memory.tests mixes long and short keys, values and locations, and tries values of 16,384 bytes that most keys never get, under a memory limit.
-- That a program with other types can be released, and gets the right answers. test/importer.sh tries list and record keys, float and uncopyable values, and float and tuple locations, in a program that says `must terminate`. slow/importer_claims.sh tries one that has claims of its own.
+- That a program with other types can be released, and gets the right answers. test/importer.sh tries list and record keys, float and uncopyable values, and float and tuple locations, in a program that says `must terminate`. slow/importer_claims.sh tries one that has claims of its own, and slow/importer_empty_tuple.sh tries that with keys that are or hold `()`.
 - That the way to patch above reaches each place of a complete key once, and no other. tests/patching.tests follows it on generated histories of three tables, with refused definitions and additions.
 - That the examples above print what their comments say (test/readme.sh).
 - The wording of the three failures' messages.

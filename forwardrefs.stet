@@ -6,7 +6,7 @@
 
 pub module
 
-part proofs/adding, proofs/forwardrefs, proofs/same_answers
+part proofs/adding, proofs/equal_keys, proofs/forwardrefs, proofs/same_answers
 
 import ./completion { Tracker }
 import ./links { Link, Links }
@@ -239,6 +239,8 @@ pub fn Table.define(
 
   // These are lemmas so that they're quick to prove again, for whatever types an importer has.
   proof {
+    keys_have_one_position(@slots)
+    keys_have_one_position(old @slots)
     references_of_keys(self, old self, node)
     released_keys(self, old self, announced, groups, tracker_before)
     order_of_keys(self, announced, groups, tracker_before)
@@ -436,6 +438,8 @@ pub fn Table.add_table(edit self, edit other: Table<K, V, L>) -> List<List<K>>
 fn Table.duplicates_in(self, other: Table<K, V, L>) -> List<Duplicate<K, L>> {
   claim @has_duplicates(other, result)
 
+  proof keys_have_one_position(@slots)
+  proof keys_have_one_position(other.slots)
   var duplicates = List<Duplicate<K, L>>()
   for key, slot in other.slots {
     invariant duplicates.all_distinct(found => found.key)
@@ -462,10 +466,12 @@ fn move_slots<K: Key + Copy + Owned, V: Owned, L: Owned>(
 ) -> Moved {
   claim have_moved(slots, old slots, old others, result)
 
+  proof keys_have_one_position(others)
   var moved = Moved {}
   for done, (key, other) in take others.into_list() {
     invariant moved.nodes.size == done and have_moved_so_far(slots, old slots, old others, moved)
 
+    proof keys_have_one_position(slots)
     Slot { definition, uses } = take other
     node = slots.position_or_insert(key, Slot {})
     edit slot = slots.value_at(node)
@@ -517,6 +523,7 @@ fn Table.sorted_keys(self, nodes: [Size]) -> List<K> {
 
   var keys: List<K> = nodes.map(node => copy @slots.key_at(node))
   proof keys_are_ordered<K>()
+  proof keys_have_one_position(@slots)
   keys.sort()
   keys
 }
@@ -585,6 +592,7 @@ pub fn Table.missing(self) -> List<Missing<K, L>> {
     every i in 0..j { result[i].key < result[j].key }
   }
 
+  proof keys_have_one_position(@slots)
   var missing = List<Missing<K, L>>()
   for key, slot in @slots {
     invariant every found in missing { @is_missing(found.key) and not _rest.has(found.key) }
@@ -620,6 +628,7 @@ pub fn Table.waits_for(self, key: K) -> List<K> {
 
   node = @node_with(key, :waiting) else return []
   proof completion.complete_means_all_defined(@tracker, node)
+  proof keys_have_one_position(@slots)
   @sorted_keys(tracing.awaited_by(node, @links, @tracker))
 }
 
@@ -642,6 +651,7 @@ pub fn Table.holds_back(self, key: K) -> List<K> {
   }
 
   prove completion.has_no_repeats(holders)
+  proof keys_have_one_position(@slots)
   @sorted_keys(holders)
 }
 
@@ -663,6 +673,7 @@ pub fn Table.why_waiting(self, key: K) -> List<Mention<K, L>> {
   var node = @node_with(key, :waiting) else return []
   distances = tracing.distances_from(node, @links, @tracker)
   var chain = List<Mention<K, L>>()
+  proof keys_have_one_position(@slots)
   length = distances[node]
   spec start = node
   for done in 0..length {
@@ -763,6 +774,7 @@ pub fn Table.finish(take self) -> Map<K, V> fails Unresolved<K, L> {
   missing = @missing()
   if not missing.is_empty() { fail Unresolved { missing } }
 
+  proof keys_have_one_position(@slots)
   prove every key, slot in @slots { not @is_missing(key) and slot.definition is not none }
   prove every node in 0..@slots.size { @tracker.status(node) == :complete } by {
     completion.complete_means_all_defined(@tracker, node)
@@ -828,9 +840,10 @@ pub fn Table.finish_partial(take self) -> Partial<K, V, L> {
   spec table = self
   missing = @missing()
   routes = @routes()
+  proof keys_have_one_position(@slots)
   var complete = List<(K, V)>(), held_back = List<HeldBack<K, V, L>>()
   for node, (key, slot) in take @slots.into_list() {
-    invariant complete.all_distinct(entry => entry.0) and held_back.all_distinct(held => held.key)
+    invariant has_distinct_keys(complete) and held_back.all_distinct(held => held.key)
     invariant every entry in complete {
       table.is_before(entry.0, node)
         and table.is_complete(entry.0)
@@ -865,7 +878,7 @@ pub fn Table.finish_partial(take self) -> Partial<K, V, L> {
 }
 
 fn sorted_map<K: Key + Ordered + Copy + Owned, V: Owned>(take entries: List<(K, V)>) -> Map<K, V> {
-  proved require entries.all_distinct(entry => entry.0)
+  proved require has_distinct_keys(entries)
   claim every entry in old entries { identical(result.get(entry.0), some(entry.1)) }
   claim every key, _ in result {
     any entry in old entries { entry.0 == key }
@@ -910,6 +923,7 @@ fn Table.routes(self) -> List<Route<K, L>?> {
   prove tracing.has_all_undefined(undefined, @tracker)
   distances = tracing.distances_to(undefined, @links, @tracker)
   var routes = List<Route<K, L>?>.filled(@slots.size, none)
+  proof keys_have_one_position(@slots)
   for i in 0..distances.size {
     invariant routes.size == @slots.size
     invariant every j in 0..i { routes[distances.key_at(j)] is not none }
@@ -922,7 +936,9 @@ fn Table.routes(self) -> List<Route<K, L>?> {
     node = distances.key_at(i)
     key = Frozen.of(copy @slots.key_at(node))
     if distances.value_at(i) == 0 {
+      prove @is_missing(key.value)
       routes[node] = Route { key, first_step: none, ends_at: key }
+      prove routes[node] is some(made) and @is_route(node, made)
     } else {
       Mention { key: next_node, at } = @first_step(node, distances)
       next = routes[next_node] else panic("a nearer node has its route")
@@ -938,7 +954,10 @@ fn Table.routes(self) -> List<Route<K, L>?> {
         })
       }
 
+      prove @is_missing(next.ends_at.value)
+      prove @has_chain(key.value, first_step, next.ends_at.value)
       routes[node] = Route { key, first_step, ends_at: next.ends_at }
+      prove routes[node] is some(made) and @is_route(node, made)
     }
   }
 

@@ -73,6 +73,9 @@ proof fn released_keys<K: Key + Ordered + Copy + Owned, V: Owned, L: Ordered + C
     announced.any(group => group.has(key))
       == (table.is_complete(key) and not before.is_complete(key))
   }
+
+  keys_have_one_position(table.slots)
+  keys_have_one_position(before.slots)
 }
 
 // If only one node's mentions have changed, only its key's references have.
@@ -97,6 +100,9 @@ proof fn references_of_keys<K: Key + Ordered + Copy + Owned, V: Owned, L: Ordere
       a == table.slots.key_at(node) or table.refers_to(a, b) == before.refers_to(a, b)
     }
   }
+
+  keys_have_one_position(table.slots)
+  keys_have_one_position(before.slots)
 }
 
 // Keys are in a total order, as a sort needs. For list keys, the prover only sees that when it's
@@ -222,4 +228,11 @@ proof fn chain_begins<K: Key + Ordered + Copy + Owned, V: Owned, L: Ordered + Co
   require table.is_next(key, first.key.value, left.count)
     and table.chain_ends_at(first.key.value, left.count, end)
   claim table.has_chain(key, first, end) and table.chain_ends_at(key, left.count + 1, end)
+}
+
+// This stands in for `all_distinct`, which the prover can't follow when the key is `()`.
+spec fn has_distinct_keys<K: Key, V>(entries: [(K, V)]) -> Bool {
+  every j in 0..entries.size {
+    every i in 0..j { entries[i].0 != entries[j].0 }
+  }
 }

@@ -1,0 +1,57 @@
+// A key can stand in for any that's equal to it. The prover takes that for granted of most keys,
+// but not of one that holds a `()`, and an importer's keys may.
+
+part of forwardrefs
+
+// Keys are equal exactly when they have the same position.
+proof fn keys_have_one_position<K: Key + Owned, T>(map: Map<K, T>) {
+  claim every key: K {
+    every n in 0..map.size { (key == map.key_at(n)) == (map.position(key) == n) }
+  }
+
+  claim every j in 0..map.size {
+    every i in 0..j { map.key_at(i) != map.key_at(j) }
+  }
+
+  claim every a: K {
+    every b: K { a != b or map.position(a) == map.position(b) }
+  }
+}
+
+// The prover applies the rest by itself, wherever a proof has the calls that they're about.
+proof fn Table.equal_keys_are_next(self, a: K, a_next: K, b: K, b_next: K, left: Int) {
+  about @is_next(a, a_next, left), @is_next(b, b_next, left)
+
+  require a == b and a_next == b_next
+
+  claim @is_next(a, a_next, left) == @is_next(b, b_next, left)
+
+  keys_have_one_position(@slots)
+}
+
+proof fn Table.equal_keys_end_alike(self, a: K, a_end: K, b: K, b_end: K, steps: Int) {
+  about @chain_ends_at(a, steps, a_end), @chain_ends_at(b, steps, b_end)
+
+  require a == b and a_end == b_end
+  decreases max(steps, 0)
+
+  claim @chain_ends_at(a, steps, a_end) == @chain_ends_at(b, steps, b_end)
+
+  if steps > 0 {
+    prove every next, _ in @slots {
+      @chain_ends_at(next, steps - 1, a_end) == @chain_ends_at(next, steps - 1, b_end)
+    } by {
+      @equal_keys_end_alike(next, a_end, next, b_end, steps - 1)
+    }
+  }
+}
+
+proof fn Table.equal_keys_have_chain(self, a: K, b: K, first: Mention<Frozen<K>, L>, end: K) {
+  about @has_chain(a, first, end), @has_chain(b, first, end)
+
+  require a == b
+
+  claim @has_chain(a, first, end) == @has_chain(b, first, end)
+
+  keys_have_one_position(@slots)
+}
