@@ -91,9 +91,6 @@ internal fn Links.grow_to(edit self, size: Size) {
 
   for node in @nodes.size..size {
     invariant @outgoing.size == node
-    invariant every n, links in @outgoing {
-      if n < old @outgoing.size { links == (old @outgoing)[n] } else { links.is_empty() }
-    }
 
     @outgoing = proof_only(@outgoing + [[]])
     @incoming = proof_only(@incoming + [[]])
@@ -170,7 +167,6 @@ internal fn Links.sources(self, target: Size) -> List<Size> {
   loop {
     decreases at
     invariant 0 <= i < all.size and at == positions[i]
-    invariant every source in sources { all.has(source) }
     invariant every j in i + 1..all.size { sources.has(all[j]) }
 
     Backlink { source, gap } = read_backlink(

@@ -25,8 +25,6 @@ proof fn Table.equal_keys_are_next(self, a: K, a_next: K, b: K, b_next: K, left:
   require a == b and a_next == b_next
 
   claim @is_next(a, a_next, left) == @is_next(b, b_next, left)
-
-  keys_have_one_position(@slots)
 }
 
 proof fn Table.equal_keys_end_alike(self, a: K, a_end: K, b: K, b_end: K, steps: Int) {
@@ -52,6 +50,4 @@ proof fn Table.equal_keys_have_chain(self, a: K, b: K, first: Mention<Frozen<K>,
   require a == b
 
   claim @has_chain(a, first, end) == @has_chain(b, first, end)
-
-  keys_have_one_position(@slots)
 }
