@@ -135,7 +135,7 @@ demo/main.stet is a longer example, which imports a glossary.
 
 The table doesn't look inside a value, so pass every key that it refers to as a mention.
 
-The map, the missing keys and their places are all sorted, so keys and locations need `<`. Text, numbers and tuples such as `(file, line)` have it, and so does a record that says `is Ordered`. A value can be of any type that owns its data, even one that can't be copied.
+The map, the missing keys and their places are all sorted, so keys and locations need `<`. Text, numbers and tuples such as `(file, line)` have it, and so does a record that says `is Ordered`. A value can be of any type that owns its data and can be dropped, even one that can't be copied. A table of `must finish` values doesn't compile, since a refused definition drops its value, and a failed `finish` drops them all.
 
 Recording n keys and uses takes O(n log n) time in all, whatever their order, and nothing is recursive. Memory is in proportion to the bytes that you pass in, however large the type of a value is. A million integer keys took under a second as a chain or a ring, and about four seconds with three random mentions each, in about 460 MB. With URLs for keys and `(file, line)` for locations, the last took under six seconds and 800 MB. `missing()` looks at every key, so don't call it after each definition.
 
@@ -184,7 +184,7 @@ Even so, a program that says `must not panic` can't call the table, since that l
 - The time of the questions and the partial finish, in the same way. test/large_waiting.stet has a chain of a million entries, 500,000 small faults, and tables where a question's short answer is next to a lot that it needn't look at. Those include an index of 100,000 broken links, and random graphs whose entries each have 100,000 other mentions. It also checks that a missing key's long name adds little to a partial finish's memory.
 - The time of `add_table`, in the same way. test/large_adding.stet adds up to 500,000 small tables to one, a table whose key is very long, and two halves of a large graph. How that compares with recording directly was only measured by hand, at between a quarter and three times as long.
 - That memory is in proportion to what's passed in. tests/memory.tests mixes long and short keys, values and locations, and tries values of 16,384 bytes that most keys never get, under a memory limit.
-- That a program with other types can be released, and gets the right answers. test/importer.sh tries list and record keys, float and uncopyable values, and float and tuple locations, in a program that says `must terminate`. slow/importer_claims.sh tries one that has claims of its own, and slow/importer_empty_tuple.sh tries that with keys that are or hold `()`.
+- That a program with other types can be released, and gets the right answers. test/importer.sh tries list and record keys, float and uncopyable values, and float and tuple locations, in a program that says `must terminate`, and checks that `must finish` values are refused. slow/importer_claims.sh tries one that has claims of its own, and slow/importer_empty_tuple.sh tries that with keys that are or hold `()`.
 - That the way to patch above reaches each place of a complete key once, and no other. tests/patching.tests follows it on generated histories of three tables, with refused definitions and additions.
 - That the examples above print what their comments say (test/readme.sh).
 - The wording of the three failures' messages.

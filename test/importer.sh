@@ -93,3 +93,18 @@ Id { kind: "hen", number: 1 } at ("coop", 9) needs Id { kind: "egg", number: 2 }
 Id { kind: "hen", number: 1 } is defined at ("coop", 9), and again at ("yard", 1)
 [[Id { kind: "hen", number: 1 }]]
 END
+
+# A table may drop a value, so one that has to be finished is refused. The same program compiles
+# without that rule.
+cat > src/main.stet <<'END'
+import scope/forwardrefs { Table }
+
+unique type Hold { id: Int } must finish
+
+fn main() { Console.print("{Table<Int, Hold, Int>.new().missing().size}") }
+END
+
+if stet check > checked 2>&1; then echo "a value that must be finished was accepted"; exit 1; fi
+grep -q 'unmet-trait' checked
+sed 's/ must finish//' src/main.stet > droppable && mv droppable src/main.stet
+stet check
