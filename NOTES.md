@@ -1,10 +1,10 @@
 # Notes
 
 ## Open questions about the spec
-- **What should adding a table do if both tables define a key?** The ticket doesn't say. For now the whole call is refused: it reports each such key with both locations, and changes neither table (rule 1). The other choice is to refuse only those definitions and add the rest. But the second table may already have announced an entry that relies on its own definition, and with the first table's in its place that entry could be waiting again, which would break rules 2, 3 and 6.
+None.
 
 ## Rules that must always hold
-1. A key is defined at most once. A second attempt reports both locations and changes nothing. That includes adding a table that defines it too.
+1. A key is defined at most once. A second attempt reports both locations and changes nothing. That includes adding a table that defines it too, which refuses the whole addition.
 2. No entry is announced while it, or anything that it leads to, is undefined.
 3. Each entry is announced exactly once, by the definition or the addition of a table that completes it. One that either table had already announced isn't announced again when they're put together.
 4. Entries that refer to each other are announced together, and after everything else that they lead to.
@@ -25,4 +25,4 @@
 - A place that asks for a key twice is listed twice.
 - An entry that nobody uses is still announced, and is in the final map.
 - An entry may mention itself, and doesn't wait for that mention.
-- A table can't be a `const`, though the map that it finishes with can.
+- Neither a table nor a partial finish can be a `const`, though the map from either finish can.
