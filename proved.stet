@@ -238,6 +238,17 @@ pub fn takes_empty_tuples(
   takes_definition(key, 0, 0, mentions) and is_taken_in(other, key)
 }
 
+// Whether they're true of tuples that hold a list, whose order is the hardest for the prover.
+pub fn takes_lists_in_tuples(
+  key: (List<Text>, ()),
+  mentions: [Mention<(List<Text>, ()), F64>],
+  take other: Table<(List<Text>, ()), F64, F64>,
+) -> Bool {
+  claim succeeds and result
+
+  takes_definition(key, 0.0, 0.0, mentions) and is_taken_in(other, key)
+}
+
 // Whether they're true of the empty tuple itself.
 pub fn takes_the_empty_tuple(
   mentions: [Mention<(), Int>],

@@ -17,7 +17,7 @@ names=$(sed -n 's/^pub fn \(Table\.[a-z_]*\).*/\1/p' forwardrefs.stet)
 [ -n "$names" ] || { echo "no functions were found in forwardrefs.stet"; exit 1; }
 
 for name in $names; do
-  for types in '<Text, Int, Int>' '<List<Text>, F64, F64>' \
+  for types in '<Text, Int, Int>' '<List<Text>, F64, F64>' '<(List<Text>, ()), F64, F64>' \
       '<(Text, ()), Int, Int>' '<(), Int, Int>'; do
     if ! grep ': proved (for these instances: ' verdicts | grep -qF "$name$types"; then
       echo "$name isn't proved for $types. Give it a claim, and call it in proved.stet."
