@@ -170,7 +170,7 @@ Order, if no key is defined twice (proved.stet):
 Every call of the table's functions ends, and none panics, as long as memory lasts.
 
 The proofs stop here:
-- They're for tables with Text keys, Int values and Int locations. All but the two rules on order are also proved for `List<Text>` keys with float values and locations, and for `()` and `(Text, ())` keys. test/proved_types.sh checks that no function is left out. Other types, including those in the examples above, run the same code but are only tested.
+- They're for tables with Text keys, Int values and Int locations. All but the two rules on order are also proved for `List<Text>` and `(List<Text>, ())` keys with float values and locations, and for `()` and `(Text, ())` keys. test/proved_types.sh checks that no function is left out. Other types, including those in the examples above, run the same code but are only tested.
 - A definition may mention the same key at several places. A chain's step is proved to give one of those, but that it's the one which sorts first is only tested. So the rules on order are proved for each step's key, and only tested for its place.
 - An entry "leads to" what you pass as its mentions. Nothing checks those against its value.
 - They assume the claims of Stet's standard library, such as its Map's and its sorts'.

@@ -457,6 +457,11 @@ fn Table.duplicates_in(self, other: Table<K, V, L>) -> List<Duplicate<K, L>> {
 
   proof keys_are_ordered<K>()
   duplicates.sort_with((a, b) => a.key < b.key)
+  prove duplicates.all_distinct(found => found.key)
+  prove every j in 0..duplicates.size {
+    every i in 0..j { not duplicates[j].key < duplicates[i].key }
+  }
+
   duplicates
 }
 
@@ -524,7 +529,23 @@ fn Table.sorted_keys(self, nodes: [Size]) -> List<K> {
   var keys: List<K> = nodes.map(node => copy @slots.key_at(node))
   proof keys_are_ordered<K>()
   proof keys_have_one_position(@slots)
+  prove if completion.has_no_repeats(nodes) {
+    every j in 0..keys.size {
+      every i in 0..j { keys[i] != keys[j] }
+    }
+  }
+
   keys.sort()
+  prove every j in 0..keys.size {
+    every i in 0..j { not keys[j] < keys[i] }
+  }
+
+  prove if completion.has_no_repeats(nodes) {
+    every j in 0..keys.size {
+      every i in 0..j { keys[i] != keys[j] }
+    }
+  }
+
   keys
 }
 
@@ -614,6 +635,11 @@ pub fn Table.missing(self) -> List<Missing<K, L>> {
 
   proof keys_are_ordered<K>()
   missing.sort_with((a, b) => a.key < b.key)
+  prove missing.all_distinct(found => found.key)
+  prove every j in 0..missing.size {
+    every i in 0..j { not missing[j].key < missing[i].key }
+  }
+
   missing
 }
 
@@ -874,6 +900,11 @@ pub fn Table.finish_partial(take self) -> Partial<K, V, L> {
 
   proof keys_are_ordered<K>()
   held_back.sort_with((a, b) => a.key < b.key)
+  prove held_back.all_distinct(found => found.key)
+  prove every j in 0..held_back.size {
+    every i in 0..j { not held_back[j].key < held_back[i].key }
+  }
+
   Partial { complete: sorted_map(complete), held_back, missing }
 }
 
