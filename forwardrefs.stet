@@ -806,27 +806,24 @@ pub fn Table.finish(take self) -> Map<K, V> fails Unresolved<K, L> {
     completion.complete_means_all_defined(@tracker, node)
   }
 
-  var slots = @slots.into_list(), values = Map<K, V>()
-  proof keys_are_ordered<K>()
-  slots.sort_with((a, b) => a.0 < b.0)
-  spec sorted = slots
-  prove every entry in sorted { entry.1.definition is not none }
-  prove every j in 0..sorted.size {
-    every i in 0..j { sorted[i].0 < sorted[j].0 }
-  }
-
-  for done, (key, slot) in take slots {
-    invariant values.size == done
-    invariant every i in 0..done {
-      values.key_at(i) == sorted[i].0
-        and identical(some(values.value_at(i)), sorted[i].1.definition?.contents)
+  // The rest of the table is dropped first, to make room. The values leave their boxes before the
+  // sort, which would scatter those reads.
+  spec table = self
+  Table { slots, .. } = take self
+  var entries = List<(K, V)>()
+  entries.reserve(slots.size)
+  for done, (key, slot) in take slots.into_list() {
+    invariant entries.size == done
+    invariant every i, entry in entries {
+      entry.0 == table.slots.key_at(i)
+        and identical(some(entry.1), table.slots.value_at(i).definition?.contents)
     }
 
     definition = take slot.definition else panic("no key is missing")
-    values[key] = take definition.contents
+    entries.push((key, take definition.contents))
   }
 
-  values
+  sorted_map(entries)
 }
 
 // Returns the entries that are complete, those that are held back and the keys that are missing.
