@@ -1,6 +1,6 @@
 // Examples of adding one table to another. "b@3" is a mention of b at place 3.
 import forwardrefs { Conflict, Duplicate, Missing, Table, Use }
-import ./examples { Names, define, lines, mentions }
+import ./helpers { Deed, Names, define, lines, mentions }
 
 fn farm_and_nest<V: Owned>(value_of: fn(Str) -> V) -> (Table<Text, V, Int>, Table<Text, V, Int>) {
   var first = Table<Text, V, Int>.new(), second = Table<Text, V, Int>.new()
@@ -19,8 +19,6 @@ test "each table's definitions complete the other's entries" {
     == [("farm", "the farm"), ("nest", "the nest"), ("straw", "the straw")]
   expect lines(second.finish_partial()).is_empty()
 }
-
-unique type Deed { name: Text }
 
 test "values that can't be copied move too" {
   var (first, second) = farm_and_nest(key => Deed { name: key })

@@ -1,5 +1,5 @@
 // Patches places in the way that README.md gives. "b@3" is a mention of b at place 3.
-import ./examples { Names, define }
+import ./helpers { Names, define }
 
 // Returns each key and place that's patched, sorted. `defined` has every key that was passed to
 // `define`, in any table.

@@ -1,6 +1,6 @@
 // Examples of why entries wait. A place is a number, and "b@3" is a mention of b at place 3.
 import forwardrefs { Table }
-import ./examples { Names, define, lines, mentions }
+import ./helpers { Deed, Names, define, lines, mentions }
 
 fn expect_no_answers(table: Names, key: Str) {
   expect table.waits_for(key).is_empty()
@@ -38,8 +38,6 @@ test "a missing key holds back all that leads to it, and nothing else" {
 test "an empty table's partial finish is empty" {
   expect lines(Names.new().finish_partial()).is_empty()
 }
-
-unique type Deed { name: Text }
 
 test "a partial finish gives back values that can't be copied" {
   partial = farm(key => Deed { name: key }).finish_partial()

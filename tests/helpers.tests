@@ -3,6 +3,9 @@ import forwardrefs { Mention, Partial, Table }
 
 pub type Names = Table<Text, Text, Int>
 
+// A value that can't be copied.
+pub unique type Deed { pub name: Text }
+
 pub fn mentions(text: Str) -> List<Mention<Text, Int>> {
   text.words().map(word => {
     (key, at) = word.cut('@')
