@@ -1,6 +1,6 @@
 // Examples of adding one table to another. "b@3" is a mention of b at place 3.
 import forwardrefs { Conflict, Duplicate, Missing, Table, Use }
-import ./helpers { Deed, Names, define, lines, mentions }
+import ./helpers { Deed, Names, define, lines, mentions, refusal }
 
 fn farm_and_nest<V: Owned>(value_of: fn(Str) -> V) -> (Table<Text, V, Int>, Table<Text, V, Int>) {
   var first = Table<Text, V, Int>.new(), second = Table<Text, V, Int>.new()
@@ -119,4 +119,35 @@ test "a refusal loses no value that can't be copied" {
   expect first.add_table(edit second) fails _
   expect first.get("straw")?.name == "straw" and first.get("nest") is none
   expect second.finish().map((_, deed) => copy deed.name) == ["nest", "other straw"]
+}
+
+test "a cycle through three tables is announced by the addition that closes it" {
+  var first = Names.new(), second = Names.new(), third = Names.new()
+  define(edit first, "hen", 1, "egg@1")
+  define(edit second, "egg", 11, "chick@11")
+  define(edit third, "chick", 21, "hen@21")
+  expect second.add_table(edit third).is_empty()
+  expect second.holds_back("hen") == ["chick", "egg"]
+  expect first.add_table(edit second) == [["chick", "egg", "hen"]]
+}
+
+test "a table that an addition has emptied can be used again" {
+  var first = Names.new(), second = Names.new()
+  define(edit first, "a", 1, "b@1")
+  define(edit second, "b", 11)
+  expect first.add_table(edit second) == [["a"]]
+  expect define(edit second, "b", 12) == [["b"]]
+  expect refusal(() => first.add_table(edit second)) == "b is defined at 11, and again at 12"
+  expect first.finish().keys() == ["a", "b"] and second.finish().keys() == ["b"]
+}
+
+test "a copy of a table goes its own way, and can't be added to the original" {
+  var original = Names.new()
+  define(edit original, "a", 1, "b@1")
+  var copied = copy original
+  expect define(edit copied, "b", 2) == [["b"], ["a"]]
+  expect original.status("a") == :waiting
+  expect original.missing() == [Missing { key: "b", places: [1] }]
+  expect refusal(() => original.add_table(edit copied)) == "a is defined at 1, and again at 1"
+  expect define(edit original, "b", 3) == [["b"], ["a"]]
 }

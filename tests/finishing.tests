@@ -1,5 +1,5 @@
 // Examples of finishing. "b@3" is a mention of b at place 3.
-import forwardrefs { Missing }
+import forwardrefs { Missing, Table }
 import ./helpers { Names, mentions }
 
 test "an empty table finishes with an empty map" { expect Names.new().finish().is_empty() }
@@ -33,4 +33,20 @@ test "finishing early gives each missing key, with every place that asked for it
   }
 
   panic("it finished")
+}
+
+fn numbers(has_broken_entry: Bool) -> Table<Text, Int, Int> {
+  var table = Table<Text, Int, Int>.new()
+  _ = table.define("b", 2, 1, mentions("a@1"))
+  _ = table.define("a", 1, 2)
+  if has_broken_entry { _ = table.define("c", 3, 3, mentions("x@3")) }
+  table
+}
+
+const finished = numbers(false).finish()
+const partly_finished = numbers(true).finish_partial().complete
+
+test "the map from either finish can be a constant" {
+  expect finished.map((key, value) => "{key} is {value}") == ["a is 1", "b is 2"]
+  expect partly_finished.map((key, value) => "{key} is {value}") == ["a is 1", "b is 2"]
 }

@@ -22,6 +22,12 @@ pub fn define(
   table.define(key, "the {key}", at, mentions(mentioned))
 }
 
+// Returns the message of a definition or an addition that fails, or none if it's accepted.
+pub fn refusal<E: Shown>(call: fn() -> List<List<Text>> fails E) -> Text? {
+  _ = call() catch error { return "{error}" }
+  none
+}
+
 // Describes each part of a partial finish on a line of its own.
 pub fn lines(partial: Partial<Text, Text, Int>) -> List<Text> {
   partial.complete.map((key, value) => "{key}: {value}")

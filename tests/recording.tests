@@ -1,6 +1,6 @@
 // Examples of recording uses and definitions. "b@3" is a mention of b at place 3.
-import forwardrefs { Duplicate, Use }
-import ./helpers { Names, define, mentions }
+import forwardrefs { Duplicate, Missing, Use }
+import ./helpers { Names, define, mentions, refusal }
 
 test "a key can be used before it's defined" {
   var table = Names.new()
@@ -57,4 +57,13 @@ test "a use says whether there's an announcement still to wait for" {
   expect table.use("page", 3) == :waiting
   define(edit table, "logo", 4)
   expect table.use("page", 5) == :complete
+}
+
+test "the very same definition is refused a second time, and its mention isn't recorded again" {
+  var table = Names.new()
+  define(edit table, "a", 1, "b@1")
+  expect refusal(() => define(edit table, "a", 1, "b@1")) == "a is defined at 1, and again at 1"
+  expect table.missing() == [Missing { key: "b", places: [1] }]
+  expect define(edit table, "b", 2) == [["b"], ["a"]]
+  expect table.finish().keys() == ["a", "b"]
 }

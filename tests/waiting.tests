@@ -1,5 +1,5 @@
 // Examples of why entries wait. A place is a number, and "b@3" is a mention of b at place 3.
-import forwardrefs { Table }
+import forwardrefs { Mention, Table }
 import ./helpers { Deed, Names, define, lines, mentions }
 
 fn expect_no_answers(table: Names, key: Str) {
@@ -108,4 +108,13 @@ test "a step's place is in its own definition, whoever else asked for the key" {
   define(edit table, "c", 5, "z@5")
   table.use("z", 6)
   expect table.why_waiting("b") == mentions("z@8")
+}
+
+test "the empty text is a key like any other" {
+  var table = Names.new()
+  define(edit table, "a", 1, "a@1 z@2 @3")
+  expect table.waits_for("a") == ["", "z"]
+  expect table.why_waiting("a") == [Mention { key: "", at: 3 }]
+  expect define(edit table, "", 4) == [[""]]
+  expect table.why_waiting("a") == mentions("z@2")
 }
