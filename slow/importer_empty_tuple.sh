@@ -5,13 +5,7 @@
 # That takes over a minute, so run this by hand, from the top of the package.
 set -eu
 
-package=$PWD
-scratch=$(mktemp -d)
-trap 'rm -rf "$scratch"' EXIT
-
-stet new "$scratch/importer" tool empty
-cd "$scratch/importer"
-stet add "$package" scope/forwardrefs
+. test/new_importer.sh
 
 cat > src/main.stet <<'END'
 import scope/forwardrefs { Table }

@@ -11,16 +11,22 @@ const most_slowdown = 40
 
 fn cpu_nanos() -> Int { unix.Process.read_clock(:thread) }
 
-// Runs a check at a large size, and stops it if it's too slow for what a small size took.
-pub fn check_growth(name: Str, size: Int, check: concurrent fn(Int)) {
+// Runs a check at a large size, and stops it if it's too slow for what a small size took. The check
+// mustn't fail.
+pub fn check_growth<E>(name: Str, size: Int, check: concurrent fn(Int) fails E) {
   repeats = 40
   start = cpu_nanos()
-  for _ in 0..repeats { check(small_size) }
+  for _ in 0..repeats {
+    check(small_size) catch _ { panic("a call failed") }
+  }
+
   large_start = cpu_nanos()
   linear_nanos = (large_start - start) * size / (repeats * small_size)
 
   limit = Duration.from_ms(most_slowdown * linear_nanos / 1_000_000)
-  tasks.isolated(limits: tasks.Limits { cpu: :total(limit) }, () => check(size)) catch stop {
+  tasks.isolated(limits: tasks.Limits { cpu: :total(limit) }, () => {
+    check(size) catch _ { panic("a call failed") }
+  }) catch stop {
     Console.print("{name}, with {size} keys and a limit of {limit}: {stop}")
     panic("a large check was stopped")
   }

@@ -6,13 +6,7 @@
 # program says `must terminate`, so its release also refuses a loop that isn't seen to end.
 set -eu
 
-package=$PWD
-scratch=$(mktemp -d)
-trap 'rm -rf "$scratch"' EXIT
-
-stet new "$scratch/importer" tool empty
-cd "$scratch/importer"
-stet add "$package" scope/forwardrefs > "$scratch/added" 2>&1 || { cat "$scratch/added"; exit 1; }
+. test/new_importer.sh
 if grep 'may not terminate' "$scratch/added"; then exit 1; fi
 
 cat > src/main.stet <<'END'

@@ -113,13 +113,9 @@ fn main() {
     // The other orders get fewer keys, to keep this script quick.
     size = if order == :ascending { 1_000_000 } else { 250_000 }
     for shape in Shape.all {
-      check_growth("{shape.name}, {order.name}", size, n => {
-        check_complete(shape, order, n) catch _ { panic("a definition or the finish failed") }
-      })
+      check_growth("{shape.name}, {order.name}", size, n => check_complete(shape, order, n))
     }
 
-    check_growth("missing keys, {order.name}", size, n => {
-      check_missing(order, n) catch _ { panic("a definition failed") }
-    })
+    check_growth("missing keys, {order.name}", size, n => check_missing(order, n))
   }
 }

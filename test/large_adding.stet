@@ -75,15 +75,11 @@ fn check_halves(shape: Shape, size: Int) {
   if values.size != size or values.any((key, value) => value != -key) { panic("the map is wrong") }
 }
 
-fn check_time<E>(name: Str, size: Int, check: concurrent fn(Int) fails E) {
-  check_growth(name, size, n => check(n) catch _ { panic("a call failed") })
-}
-
 fn main() {
-  check_time("many files", 200_000, check_many_files)
-  check_time("popular keys", 500_000, check_popular_keys)
-  check_time("a long key", 500_000, check_long_key)
+  check_growth("many files", 200_000, check_many_files)
+  check_growth("popular keys", 500_000, check_popular_keys)
+  check_growth("a long key", 500_000, check_long_key)
   for shape in Shape.all {
-    check_time("two halves of a {shape.name}", 500_000, size => check_halves(shape, size))
+    check_growth("two halves of a {shape.name}", 500_000, size => check_halves(shape, size))
   }
 }

@@ -186,10 +186,6 @@ fn check_long_name<E>(shape: Str, size: Int, check: fn(Int, Str) fails E) fails 
   if long_peak > short_peak + short_peak / 5 + 5 { panic("a long name took much more memory") }
 }
 
-fn check_time<E>(name: Str, size: Int, check: concurrent fn(Int) fails E) {
-  check_growth(name, size, n => check(n) catch _ { panic("a definition failed") })
-}
-
 fn main() {
   // If the name were copied for each entry, the small sizes would fail before memory ran out.
   {
@@ -200,19 +196,19 @@ fn main() {
     panic("a definition failed")
   }
 
-  check_time("a long chain", 1_000_000, size => check_long_chain(size, "x".repeat(40_000)))
-  check_time("small faults", 500_000, check_small_faults)
-  check_time("short chains", 250_000, check_short_chains)
-  check_time("a crowded table", 250_000, check_crowded)
-  check_time("a long key", 500_000, check_long_key)
+  check_growth("a long chain", 1_000_000, size => check_long_chain(size, "x".repeat(40_000)))
+  check_growth("small faults", 500_000, check_small_faults)
+  check_growth("short chains", 250_000, check_short_chains)
+  check_growth("a crowded table", 250_000, check_crowded)
+  check_growth("a long key", 500_000, check_long_key)
   for seed in 0..10 {
-    check_time(
+    check_growth(
       "unrelated mentions, graph {seed}",
       100_000,
       size => check_unrelated_mentions(size, u32(seed)),
     )
   }
 
-  check_time("broken links", 100_000, size => check_broken_links(size, false))
-  check_time("broken links in an added table", 100_000, size => check_broken_links(size, true))
+  check_growth("broken links", 100_000, size => check_broken_links(size, false))
+  check_growth("broken links in an added table", 100_000, size => check_broken_links(size, true))
 }

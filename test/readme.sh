@@ -4,13 +4,7 @@
 # An example has to print its own comments, apart from those that end with a full stop.
 set -eu
 
-package=$PWD
-scratch=$(mktemp -d)
-trap 'rm -rf "$scratch"' EXIT
-
-stet new "$scratch/importer" tool empty
-cd "$scratch/importer"
-stet add "$package" scope/forwardrefs
+. test/new_importer.sh
 
 awk -v folder="$scratch" '
   /^```$/ { file = "" }
