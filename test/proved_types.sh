@@ -9,11 +9,12 @@ scratch=$(mktemp -d)
 trap 'rm -rf "$scratch"' EXIT
 
 # This works on a copy, since proving can change proofs/found/.
-cp -R ./*.stet proofs "$scratch"
+cp -R ./*.stet proofs table "$scratch"
 cd "$scratch"
 stet prove proved.stet --thorough -v > verdicts 2>&1 || { cat verdicts; exit 1; }
 
-names=$(sed -n 's/^pub fn \(Table\.[a-z_]*\).*/\1/p' forwardrefs.stet)
+# The compiler lists the functions, so that none is missed whichever part it's in.
+names=$(stet doc forwardrefs.stet --quiet | sed -n 's/^pub fn \(Table\.[a-z_]*\).*/\1/p')
 [ -n "$names" ] || { echo "no functions were found in forwardrefs.stet"; exit 1; }
 
 for name in $names; do
