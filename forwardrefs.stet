@@ -92,6 +92,7 @@ pub type Table<K: Key + Ordered + Copy + Owned, V: Owned, L: Ordered + Copy + Ow
   links: Links,
 }
   claim every _, slot in @slots { slot.definition is not none or not slot.uses.is_empty() }
+  claim has_one_position_per_key(@slots)  // See proofs/equal_keys.stet.
   claim @tracker.size() == @slots.size and @tracker.is_settled()
   claim every node in 0..@slots.size {
     (@tracker.status(node) == :undefined) == (@slots.value_at(node).definition is none)

@@ -138,8 +138,6 @@ proof fn nodes_are_free<K: Key + Ordered + Copy + Owned, V: Owned, L: Ordered + 
   claim completion.has_no_repeats(moved.nodes)
   claim grown.has_room_for(second.tracker, moved.nodes)
 
-  keys_have_one_position(first.slots)
-  keys_have_one_position(second.slots)
   prove every n, node in moved.nodes {
     second.tracker.status(n) == :undefined or grown.status(node) == :undefined
   } by {
@@ -318,7 +316,6 @@ proof fn moved_link_finds_its_uses<K: Key + Ordered + Copy + Owned, V: Owned, L:
 
   others = second.links.outgoing[n]
   link_finds_its_uses(second.links.outgoing, second.slots, n, others[i])
-  keys_have_one_position(second.slots)
 }
 
 // The rest carry what's known of nodes over to keys. `grown` is the first table's tracker once it
@@ -339,9 +336,6 @@ proof fn keys_have_both<K: Key + Ordered + Copy + Owned, V: Owned, L: Ordered + 
   claim table.has_both(first, second)
 
   slots_have_both(table, first, second, moved)
-  keys_have_one_position(table.slots)
-  keys_have_one_position(first.slots)
-  keys_have_one_position(second.slots)
   prove every a: K {
     every b: K {
       table.refers_to(a, b) == (first.refers_to(a, b) or second.refers_to(a, b))
@@ -378,10 +372,6 @@ proof fn slots_have_both<K: Key + Ordered + Copy + Owned, V: Owned, L: Ordered +
   claim every key: K {
     identical(table.uses(key), first.uses(key) + second.uses(key))
   }
-
-  keys_have_one_position(table.slots)
-  keys_have_one_position(first.slots)
-  keys_have_one_position(second.slots)
 }
 
 proof fn moved_references<K: Key + Ordered + Copy + Owned, V: Owned, L: Ordered + Copy + Owned>(
@@ -399,9 +389,6 @@ proof fn moved_references<K: Key + Ordered + Copy + Owned, V: Owned, L: Ordered 
   require table.tracker.graph[nodes[n]] == completion.renumbered(second.tracker.graph[n], nodes)
   claim table.refers_to(second.slots.key_at(n), key)
     == second.refers_to(second.slots.key_at(n), key)
-
-  keys_have_one_position(table.slots)
-  keys_have_one_position(second.slots)
 }
 
 proof fn kept_references<K: Key + Ordered + Copy + Owned, V: Owned, L: Ordered + Copy + Owned>(
@@ -418,9 +405,6 @@ proof fn kept_references<K: Key + Ordered + Copy + Owned, V: Owned, L: Ordered +
   require table.tracker.graph[node] == grown.graph[node]
   claim table.refers_to(table.slots.key_at(node), key)
     == first.refers_to(table.slots.key_at(node), key)
-
-  keys_have_one_position(table.slots)
-  keys_have_one_position(first.slots)
 }
 
 proof fn added_keys<K: Key + Ordered + Copy + Owned, V: Owned, L: Ordered + Copy + Owned>(
@@ -447,9 +431,6 @@ proof fn added_keys<K: Key + Ordered + Copy + Owned, V: Owned, L: Ordered + Copy
     if first.is_complete(key) or second.is_complete(key) { table.is_complete(key) }
   }
 
-  keys_have_one_position(table.slots)
-  keys_have_one_position(first.slots)
-  keys_have_one_position(second.slots)
   prove every node in 0..table.slots.size {
     (adopted.status(node) == :complete)
       == (first.is_complete(table.slots.key_at(node))
@@ -472,6 +453,4 @@ proof fn order_of_added_keys<K: Key + Ordered + Copy + Owned, V: Owned, L: Order
   }
 
   claim table.are_groups_in_order(announced)
-
-  keys_have_one_position(table.slots)
 }

@@ -73,7 +73,4 @@ proof fn released_keys<K: Key + Ordered + Copy + Owned, V: Owned, L: Ordered + C
     announced.any(group => group.has(key))
       == (table.is_complete(key) and not before.is_complete(key))
   }
-
-  keys_have_one_position(table.slots)
-  keys_have_one_position(before.slots)
 }

@@ -1,21 +1,30 @@
 // A key can stand in for any that's equal to it. The prover takes that for granted of most keys,
 // but not of one that holds a `()`, and an importer's keys may.
+//
+// A proof about a Table needs no step for this, since the type claims it of its own slots. Only a
+// function that looks keys up in a bare Map, as `move_slots` does, has to cite
+// `keys_have_one_position`. If it doesn't, its proof fails just for those keys.
 
 part of forwardrefs
 
-// Keys are equal exactly when they have the same position.
-proof fn keys_have_one_position<K: Key + Owned, T>(map: Map<K, T>) {
-  claim every key: K {
+// Whether keys are equal exactly when they have the same position.
+spec fn has_one_position_per_key<K: Key + Owned, T>(map: Map<K, T>) -> Bool {
+  (every key: K {
     every n in 0..map.size { (key == map.key_at(n)) == (map.position(key) == n) }
-  }
+  })
+    and (every j in 0..map.size {
+      every i in 0..j { map.key_at(i) != map.key_at(j) }
+    })
+    and every a: K {
+      every b: K { a != b or map.position(a) == map.position(b) }
+    }
+}
 
-  claim every j in 0..map.size {
-    every i in 0..j { map.key_at(i) != map.key_at(j) }
-  }
+// That's true of every Map. Its `about` restores the Table's claim after each change.
+proof fn keys_have_one_position<K: Key + Owned, T>(map: Map<K, T>) {
+  about has_one_position_per_key(map)
 
-  claim every a: K {
-    every b: K { a != b or map.position(a) == map.position(b) }
-  }
+  claim has_one_position_per_key(map)
 }
 
 // The prover applies the rest by itself, wherever a proof has the calls that they're about.

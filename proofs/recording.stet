@@ -47,7 +47,4 @@ proof fn references_of_keys<K: Key + Ordered + Copy + Owned, V: Owned, L: Ordere
       a == table.slots.key_at(node) or table.refers_to(a, b) == before.refers_to(a, b)
     }
   }
-
-  keys_have_one_position(table.slots)
-  keys_have_one_position(before.slots)
 }

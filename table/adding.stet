@@ -99,8 +99,6 @@ pub fn Table.add_table(edit self, edit other: Table<K, V, L>) -> List<List<K>>
 fn Table.duplicates_in(self, other: Table<K, V, L>) -> List<Duplicate<K, L>> {
   claim @has_duplicates(other, result)
 
-  proof keys_have_one_position(@slots)
-  proof keys_have_one_position(other.slots)
   var duplicates = List<Duplicate<K, L>>()
   for key, slot in other.slots {
     invariant duplicates.all_distinct(found => found.key)

@@ -25,7 +25,6 @@ pub fn Table.missing(self) -> List<Missing<K, L>> {
     every i in 0..j { result[i].key < result[j].key }
   }
 
-  proof keys_have_one_position(@slots)
   var missing = List<Missing<K, L>>()
   for key, slot in @slots {
     invariant every found in missing { @is_missing(found.key) and not _rest.has(found.key) }
@@ -79,7 +78,6 @@ pub fn Table.finish(take self) -> Map<K, V> fails Unresolved<K, L> {
   missing = @missing()
   if not missing.is_empty() { fail Unresolved { missing } }
 
-  proof keys_have_one_position(@slots)
   prove every key, slot in @slots { not @is_missing(key) and slot.definition is not none }
   prove every node in 0..@slots.size { @tracker.status(node) == :complete } by {
     completion.complete_means_all_defined(@tracker, node)
@@ -142,7 +140,6 @@ pub fn Table.finish_partial(take self) -> Partial<K, V, L> {
   spec table = self
   missing = @missing()
   routes = @routes()
-  proof keys_have_one_position(@slots)
   var complete = List<(K, V)>(), held_back = List<HeldBack<K, V, L>>()
   for node, (key, slot) in take @slots.into_list() {
     invariant has_distinct_keys(complete) and held_back.all_distinct(held => held.key)
@@ -199,7 +196,6 @@ fn Table.routes(self) -> List<Route<K, L>?> {
   prove tracing.has_all_undefined(undefined, @tracker)
   distances = tracing.distances_to(undefined, @links, @tracker)
   var routes = List<Route<K, L>?>.filled(@slots.size, none)
-  proof keys_have_one_position(@slots)
   for i in 0..distances.size {
     invariant routes.size == @slots.size
     invariant every j in 0..i { routes[distances.key_at(j)] is not none }

@@ -13,7 +13,6 @@ pub fn Table.waits_for(self, key: K) -> List<K> {
 
   node = @node_with(key, :waiting) else return []
   proof completion.complete_means_all_defined(@tracker, node)
-  proof keys_have_one_position(@slots)
   @sorted_keys(tracing.awaited_by(node, @links, @tracker))
 }
 
@@ -36,7 +35,6 @@ pub fn Table.holds_back(self, key: K) -> List<K> {
   }
 
   prove completion.has_no_repeats(holders)
-  proof keys_have_one_position(@slots)
   @sorted_keys(holders)
 }
 
@@ -58,7 +56,6 @@ pub fn Table.why_waiting(self, key: K) -> List<Mention<K, L>> {
   var node = @node_with(key, :waiting) else return []
   distances = tracing.distances_from(node, @links, @tracker)
   var chain = List<Mention<K, L>>()
-  proof keys_have_one_position(@slots)
   length = distances[node]
   spec start = node
   for done in 0..length {

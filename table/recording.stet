@@ -134,8 +134,6 @@ pub fn Table.define(
 
   // These are lemmas so that they're quick to prove again, for whatever types an importer has.
   proof {
-    keys_have_one_position(@slots)
-    keys_have_one_position(old @slots)
     references_of_keys(self, old self, node)
     released_keys(self, old self, announced, groups, tracker_before)
     order_of_keys(self, announced, groups, tracker_before)

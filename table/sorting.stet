@@ -9,7 +9,6 @@ fn Table.sorted_keys(self, nodes: [Size]) -> List<K> {
 
   var keys: List<K> = nodes.map(node => copy @slots.key_at(node))
   proof keys_are_ordered<K>()
-  proof keys_have_one_position(@slots)
   prove if completion.has_no_repeats(nodes) {
     every j in 0..keys.size {
       every i in 0..j { keys[i] != keys[j] }
