@@ -8,7 +8,7 @@ pub module
 
 // This file has the types. Each job is in a part of its own, with its public calls first.
 part table/recording, table/adding, table/lookups, table/questions, table/finishing
-part table/sorting, table/terms
+part table/announcing, table/sorting, table/terms
 
 // These only help to prove the claims in those.
 part proofs/recording, proofs/adding, proofs/announcing, proofs/finishing, proofs/sorting

@@ -367,6 +367,7 @@ fn apply(edit table: Names, step: Step) -> List<List<Text>> fails Duplicate<Text
   }
 
   claim if fails { identical(table, old table) }
+  claim if succeeds { table.puts_dependencies_first(result, old table) }
   claim every key: Text {
     table.uses(key).starts_with((old table).uses(key))
       and ((old table).get(key) is none or table.has_same_definition(old table, key))

@@ -407,28 +407,19 @@ proof fn kept_references<K: Key + Ordered + Copy + Owned, V: Owned, L: Ordered +
     == first.refers_to(table.slots.key_at(node), key)
 }
 
-proof fn added_keys<K: Key + Ordered + Copy + Owned, V: Owned, L: Ordered + Copy + Owned>(
+proof fn complete_keys_are_adopted<K: Key + Ordered + Copy + Owned, V: Owned, L: Ordered + Copy + Owned>(
   table: Table<K, V, L>,
   first: Table<K, V, L>,
   second: Table<K, V, L>,
   moved: Moved,
   grown: Tracker,
   adopted: Tracker,
-  announced: [List<K>],
-  groups: [List<Size>],
 ) {
   require first.is_apart_from(second) and have_moved(table.slots, first.slots, second.slots, moved)
-  require grown.only_grew_from(first.tracker)
-    and adopted.has_adopted(grown, second.tracker, moved.nodes)
-  require table.tracker.has_released(groups, adopted) and announced.size == groups.size
-  require every i, group in groups { table.are_keys_of(announced[i], group) }
+  require grown.size() == table.slots.size and grown.only_grew_from(first.tracker)
+  require adopted.has_adopted(grown, second.tracker, moved.nodes)
   claim every key: K {
-    announced.any(group => group.has(key))
-      == (table.is_complete(key) and not first.is_complete(key) and not second.is_complete(key))
-  }
-
-  claim every key: K {
-    if first.is_complete(key) or second.is_complete(key) { table.is_complete(key) }
+    table.is_complete_in(adopted, key) == (first.is_complete(key) or second.is_complete(key))
   }
 
   prove every node in 0..table.slots.size {
@@ -436,21 +427,4 @@ proof fn added_keys<K: Key + Ordered + Copy + Owned, V: Owned, L: Ordered + Copy
       == (first.is_complete(table.slots.key_at(node))
         or second.is_complete(table.slots.key_at(node)))
   }
-}
-
-proof fn order_of_added_keys<K: Key + Ordered + Copy + Owned, V: Owned, L: Ordered + Copy + Owned>(
-  table: Table<K, V, L>,
-  announced: [List<K>],
-  groups: [List<Size>],
-  adopted: Tracker,
-) {
-  require table.tracker.has_released(groups, adopted) and announced.size == groups.size
-  require table.tracker.has_released_whole_cycles(groups, adopted)
-  require every i, group in groups {
-    table.tracker.is_one_cycle(group)
-      and table.are_keys_of(announced[i], group)
-      and is_ascending(announced[i])
-  }
-
-  claim table.are_groups_in_order(announced)
 }

@@ -1,76 +1,46 @@
-// What the tracker says of the nodes that it releases is true of the keys that are announced.
+// The terms and lemmas that only the proof of announcing uses.
 
 part of forwardrefs
 
-// What the tracker says of its nodes' cycles is true of their keys.
-proof fn cycles_of_keys<K: Key + Ordered + Copy + Owned, V: Owned, L: Ordered + Copy + Owned>(
+// Whether a key was complete when the table's tracker was in an earlier state.
+spec fn Table.is_complete_in(self, tracker: Tracker, key: K) -> Bool {
+  @slots.position(key) is some(node) and node < tracker.size() and tracker.status(node) == :complete
+}
+
+// What the tracker says of the groups of nodes that it releases is true of their keys.
+proof fn groups_carry_over<K: Key + Ordered + Copy + Owned, V: Owned, L: Ordered + Copy + Owned>(
   table: Table<K, V, L>,
-  before: Table<K, V, L>,
   announced: [List<K>],
   groups: [List<Size>],
-  tracker_before: Tracker,
+  unsettled: Tracker,
 ) {
-  require table.tracker.has_released_whole_cycles(groups, tracker_before)
-  require announced.size == groups.size
-  require every i, group in groups { table.are_keys_of(announced[i], group) }
-  require tracker_before.size() == table.slots.size and every n in 0..table.slots.size {
-    tracker_before.status(n) != :complete or before.is_complete(table.slots.key_at(n))
+  require table.tracker.has_released(groups, unsettled) and announced.size == groups.size
+  require table.tracker.has_released_whole_cycles(groups, unsettled)
+  require every i, group in groups {
+    table.tracker.is_one_cycle(group)
+      and table.are_keys_of(announced[i], group)
+      and is_ascending(announced[i])
   }
 
+  claim table.are_groups_in_order(announced)
   claim table.keeps_cycles_together(announced)
-  claim table.puts_dependencies_first(announced, before)
+  claim table.leads_only_to_complete(announced)
 
   prove every j, group in announced {
     every a in group {
       every b: K {
         if table.leads_to(a, b) and not group.has(b) {
           not table.leads_to(b, a)
-            and (before.is_complete(b) or any earlier in announced[..j] { earlier.has(b) })
+            and table.is_complete(b)
+            and every later in announced[j..] { not later.has(b) }
         }
       }
     }
   } by {
     if table.slots.position(a) is some(from) and table.slots.position(b) is some(to) {
       prove groups[j].has(from) and not groups[j].has(to)
-      prove completion.is_released(groups[..j], tracker_before, to)
+      prove completion.is_released(groups[..j], unsettled, to)
+      prove every k in j..groups.size { not groups[k].has(to) }
     }
-  }
-}
-
-// So is what it says of their order.
-proof fn order_of_keys<K: Key + Ordered + Copy + Owned, V: Owned, L: Ordered + Copy + Owned>(
-  table: Table<K, V, L>,
-  announced: [List<K>],
-  groups: [List<Size>],
-  tracker_before: Tracker,
-) {
-  require table.tracker.has_released(groups, tracker_before) and announced.size == groups.size
-  require every i, group in groups { table.are_keys_of(announced[i], group) }
-  claim every j, later in announced {
-    every earlier in announced[..j] {
-      every a in earlier {
-        every b in later { a != b and not table.refers_to(a, b) }
-      }
-    }
-  }
-}
-
-// So is what it says of which nodes it has released.
-proof fn released_keys<K: Key + Ordered + Copy + Owned, V: Owned, L: Ordered + Copy + Owned>(
-  table: Table<K, V, L>,
-  before: Table<K, V, L>,
-  announced: [List<K>],
-  groups: [List<Size>],
-  tracker_before: Tracker,
-) {
-  require table.tracker.has_released(groups, tracker_before) and announced.size == groups.size
-  require every i, group in groups { table.are_keys_of(announced[i], group) }
-  require every n in 0..table.slots.size {
-    (tracker_before.status(n) == :complete) == before.is_complete(table.slots.key_at(n))
-  }
-
-  claim every key: K {
-    announced.any(group => group.has(key))
-      == (table.is_complete(key) and not before.is_complete(key))
   }
 }

@@ -47,10 +47,7 @@ pub fn Table.add_table(edit self, edit other: Table<K, V, L>) -> List<List<K>>
     }
   }
 
-  // The groups follow the same rules as a definition's.
-  claim if succeeds {
-    @are_groups_in_order(result) and @keeps_cycles_together(result)
-  }
+  claim if succeeds { @is_announcement(result) }
 
   duplicates = @duplicates_in(other)
   if not duplicates.is_empty() { fail Conflict { duplicates } }
@@ -81,18 +78,12 @@ pub fn Table.add_table(edit self, edit other: Table<K, V, L>) -> List<List<K>>
     moved_links_find_their_uses(old self, old other, @slots, linked, @links.outgoing, moved)
   }
 
-  announced = groups.map(group => @sorted_keys(group))
-
-  // This is what carries each of the tracker's claims over from nodes to keys.
-  prove every i, group in groups { @are_keys_of(announced[i], group) }
   proof {
     keys_have_both(self, old self, old other, moved, grown, tracker_before)
-    added_keys(self, old self, old other, moved, grown, tracker_before, announced, groups)
-    order_of_added_keys(self, announced, groups, tracker_before)
-    cycles_of_keys(self, self, announced, groups, tracker_before)
+    complete_keys_are_adopted(self, old self, old other, moved, grown, tracker_before)
   }
 
-  announced
+  @announce(groups, proof_only(tracker_before))
 }
 
 // Returns the keys that another table defines again, sorted. It only looks at that table's keys.

@@ -80,34 +80,7 @@ pub fn Table.define(
     if (old self).is_complete(other) { @is_complete(other) }
   }
 
-  // No key is announced twice, or before one that it refers to.
-  claim if succeeds {
-    every group in result { is_ascending(group) }
-  }
-
-  claim if succeeds {
-    every j, later in result {
-      every earlier in result[..j] {
-        every a in earlier {
-          every b in later { a != b and not @refers_to(a, b) }
-        }
-      }
-    }
-  }
-
-  // Entries are only announced together if they lead to each other.
-  claim if succeeds {
-    every group in result {
-      not group.is_empty() and every a in group {
-        every b in group { @leads_to(a, b) }
-      }
-    }
-  }
-
-  // Entries that lead to each other are always announced together, and after all else that they
-  // lead to.
-  claim if succeeds { @keeps_cycles_together(result) }
-  claim if succeeds { @puts_dependencies_first(result, old self) }
+  claim if succeeds { @is_announcement(result) }
 
   if @defined_at(key) is some(first) { fail Duplicate { key, first, second: at } }
 
@@ -125,22 +98,10 @@ pub fn Table.define(
   }
 
   link_all(edit @links, node, mentioned, @slots, @tracker)
-  spec tracker_before = @tracker
+  spec unsettled = @tracker
   groups = @tracker.define(node, mentioned)
-  announced = groups.map(group => @sorted_keys(group))
-
-  // This is what carries each of the tracker's claims over from nodes to keys.
-  prove every i, group in groups { @are_keys_of(announced[i], group) }
-
-  // These are lemmas so that they're quick to prove again, for whatever types an importer has.
-  proof {
-    references_of_keys(self, old self, node)
-    released_keys(self, old self, announced, groups, tracker_before)
-    order_of_keys(self, announced, groups, tracker_before)
-    cycles_of_keys(self, old self, announced, groups, tracker_before)
-  }
-
-  announced
+  proof references_of_keys(self, old self, node)
+  @announce(groups, proof_only(unsettled))
 }
 
 // Records the uses in a definition, and returns their nodes.

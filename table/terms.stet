@@ -98,6 +98,30 @@ pub spec fn Table.is_held_back(self, held: HeldBack<K, V, L>) -> Bool {
     and @leads_to(held.key, held.ends_at.value)
 }
 
+// Whether some groups follow all the rules for what `define` and `add_table` return.
+pub spec fn Table.is_announcement(self, groups: [List<K>]) -> Bool {
+  @are_groups_in_order(groups)
+    and @keeps_cycles_together(groups)
+    and @leads_only_to_complete(groups)
+}
+
+// Whether each group is sorted and its keys all lead to each other, and no key is in a later group
+// than one that refers or leads to it, or in two groups.
+pub spec fn Table.are_groups_in_order(self, groups: [List<K>]) -> Bool {
+  (every group in groups {
+    is_ascending(group) and not group.is_empty() and every a in group {
+      every b in group { @leads_to(a, b) }
+    }
+  })
+    and every j, later in groups {
+      every earlier in groups[..j] {
+        every a in earlier {
+          every b in later { a != b and not @refers_to(a, b) and not @leads_to(a, b) }
+        }
+      }
+    }
+}
+
 // Whether each group has every key that its own keys lead to and that leads back.
 pub spec fn Table.keeps_cycles_together(self, groups: [List<K>]) -> Bool {
   opaque
@@ -111,7 +135,19 @@ pub spec fn Table.keeps_cycles_together(self, groups: [List<K>]) -> Bool {
   }
 }
 
-// Whether all else that a group leads to is in an earlier group, or was already complete.
+// Whether all that the groups lead to is complete.
+pub spec fn Table.leads_only_to_complete(self, groups: [List<K>]) -> Bool {
+  every group in groups {
+    every a in group {
+      every b: K {
+        if @leads_to(a, b) { @is_complete(b) }
+      }
+    }
+  }
+}
+
+// Whether all else that a group leads to is in an earlier group, or was already complete. That
+// follows if the groups are an announcement of just what has become complete since `before`.
 pub spec fn Table.puts_dependencies_first(self, groups: [List<K>], before: Table<K, V, L>) -> Bool {
   opaque
 
@@ -163,23 +199,6 @@ pub spec fn Table.has_both(self, first: Table<K, V, L>, second: Table<K, V, L>) 
     and every a: K {
       every b: K {
         @refers_to(a, b) == (first.refers_to(a, b) or second.refers_to(a, b))
-      }
-    }
-}
-
-// Whether each group is sorted and its keys all lead to each other, and no key is in a later group
-// than one that leads to it, or in two groups.
-pub spec fn Table.are_groups_in_order(self, groups: [List<K>]) -> Bool {
-  (every group in groups {
-    is_ascending(group) and not group.is_empty() and every a in group {
-      every b in group { @leads_to(a, b) }
-    }
-  })
-    and every j, later in groups {
-      every earlier in groups[..j] {
-        every a in earlier {
-          every b in later { a != b and not @leads_to(a, b) }
-        }
       }
     }
 }
