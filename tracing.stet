@@ -157,17 +157,18 @@ fn incomplete_mentions(node: Size, links: Links, tracker: Tracker) -> List<Size>
 
 // The claims above are written in terms of these definitions, which are never compiled.
 
-// Whether the links are the tracker's mentions, apart from some that are complete.
+// Whether a node's links are its mentions in the tracker, apart from some that are complete.
+pub spec fn is_in_step(links: [Link], tracker: Tracker, node: Size) -> Bool {
+  node < tracker.size()
+    and (every link in links { tracker.graph[node].has(link.to) })
+    and every mention in tracker.graph[node] {
+      tracker.status(mention) == :complete or any link in links { link.to == mention }
+    }
+}
+
 pub spec fn are_in_step(links: Links, tracker: Tracker) -> Bool {
   links.outgoing.size == tracker.size()
-    and (every n, outgoing in links.outgoing {
-      every link in outgoing { tracker.graph[n].has(link.to) }
-    })
-    and every n, outgoing in links.outgoing {
-      every mention in tracker.graph[n] {
-        tracker.status(mention) == :complete or any link in outgoing { link.to == mention }
-      }
-    }
+    and every node, outgoing in links.outgoing { is_in_step(outgoing, tracker, node) }
 }
 
 // Whether this many mentions, or fewer, get from a node to an undefined one.

@@ -212,17 +212,26 @@ proof fn links_stay_in_step<K: Key + Ordered + Copy + Owned, V: Owned, L: Ordere
     second.tracker.status(n) == :undefined
       or (are_renumbered(links.outgoing[node], second.links.outgoing[n], moved)
         and settled.graph[node] == completion.renumbered(second.tracker.graph[n], moved.nodes))
+  } by {
+    // A definition that has no links goes to a node that had none.
+    if second.tracker.status(n) != :undefined and second.links.outgoing[n].is_empty() {
+      prove grown.status(node) == :undefined and linked[node].is_empty()
+      prove links.outgoing[node] == linked[node]
+    }
   }
 
   prove every n, node in moved.nodes {
-    second.tracker.status(n) == :undefined or is_in_step(links.outgoing[node], settled, node)
+    second.tracker.status(n) == :undefined
+      or tracing.is_in_step(links.outgoing[node], settled, node)
   } by {
     if second.tracker.status(n) != :undefined {
       moved_node_is_in_step(second, links.outgoing[node], moved, settled, n)
     }
   }
 
-  prove every node in 0..settled.size() { is_in_step(links.outgoing[node], settled, node) } by {
+  prove every node in 0..settled.size() {
+    tracing.is_in_step(links.outgoing[node], settled, node)
+  } by {
     if not (any n in 0..moved.nodes.size {
       moved.nodes[n] == node and second.tracker.status(n) != :undefined
     }) {
@@ -232,14 +241,6 @@ proof fn links_stay_in_step<K: Key + Ordered + Copy + Owned, V: Owned, L: Ordere
       }
     }
   }
-}
-
-spec fn is_in_step(links: [Link], tracker: Tracker, node: Size) -> Bool {
-  node < tracker.size()
-    and (every link in links { tracker.graph[node].has(link.to) })
-    and every mention in tracker.graph[node] {
-      tracker.status(mention) == :complete or any link in links { link.to == mention }
-    }
 }
 
 proof fn moved_node_is_in_step<K: Key + Ordered + Copy + Owned, V: Owned, L: Ordered + Copy + Owned>(
@@ -258,7 +259,7 @@ proof fn moved_node_is_in_step<K: Key + Ordered + Copy + Owned, V: Owned, L: Ord
   require are_renumbered(links, second.links.outgoing[n], moved)
   require tracker.graph[moved.nodes[n]]
     == completion.renumbered(second.tracker.graph[n], moved.nodes)
-  claim is_in_step(links, tracker, moved.nodes[n])
+  claim tracing.is_in_step(links, tracker, moved.nodes[n])
 }
 
 proof fn moved_links_find_their_uses<K: Key + Ordered + Copy + Owned, V: Owned, L: Ordered + Copy + Owned>(
@@ -283,22 +284,6 @@ proof fn moved_links_find_their_uses<K: Key + Ordered + Copy + Owned, V: Owned, 
   } by {
     moved_link_finds_its_uses(first.slots, second, slots, outgoing[node], moved, n, i)
   }
-}
-
-spec fn finds_its_uses<K: Key + Owned, V, L>(
-  links: [Link],
-  slots: Map<K, Slot<K, V, L>>,
-  node: Size,
-  link: Link,
-) -> Bool {
-  node < slots.size
-    and link.to < slots.size
-    and link.use_count <= slots.value_at(link.to).uses.size
-    and ends_with_uses_by(
-      slots.value_at(link.to).uses[..link.use_count],
-      times_linked(links, link.to),
-      slots.key_at(node),
-    )
 }
 
 proof fn moved_link_finds_its_uses<K: Key + Ordered + Copy + Owned, V: Owned, L: Ordered + Copy + Owned>(

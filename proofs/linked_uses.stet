@@ -11,23 +11,31 @@ spec fn ends_with_uses_by<K: Key + Owned, L>(uses: [Use<K, L>], count: Int, key:
     and every i in uses.size - count..uses.size { uses[i].by is some(by) and by.value == key }
 }
 
-// Whether each link's `use_count` comes just after the uses that its own node made.
+// Whether the `use_count` of one of a node's links comes just after the uses that the node made.
+spec fn finds_its_uses<K: Key + Owned, V, L>(
+  links: [Link],
+  slots: Map<K, Slot<K, V, L>>,
+  node: Size,
+  link: Link,
+) -> Bool {
+  node < slots.size
+    and link.to < slots.size
+    and link.use_count <= slots.value_at(link.to).uses.size
+    and ends_with_uses_by(
+      slots.value_at(link.to).uses[..link.use_count],
+      times_linked(links, link.to),
+      slots.key_at(node),
+    )
+}
+
 spec fn find_their_uses<K: Key + Owned, V, L>(
   outgoing: [List<Link>],
   slots: Map<K, Slot<K, V, L>>,
 ) -> Bool {
   opaque
 
-  outgoing.size == slots.size and every n, links in outgoing {
-    every link in links {
-      link.to < slots.size
-        and link.use_count <= slots.value_at(link.to).uses.size
-        and ends_with_uses_by(
-          slots.value_at(link.to).uses[..link.use_count],
-          times_linked(links, link.to),
-          slots.key_at(n),
-        )
-    }
+  outgoing.size == slots.size and every node, links in outgoing {
+    every link in links { finds_its_uses(links, slots, node, link) }
   }
 }
 
