@@ -276,7 +276,7 @@ proof fn moved_links_find_their_uses<K: Key + Ordered + Copy + Owned, V: Owned, 
   claim find_their_uses(outgoing, slots)
 
   // The first table's uses stay first, so its links still find them.
-  uses_last(first.links.outgoing, first.slots, linked, slots)
+  growth_keeps_uses_found(first.links.outgoing, first.slots, linked, slots)
   prove every n, node in moved.nodes {
     every i in 0..second.links.outgoing[n].size {
       finds_its_uses(outgoing[node], slots, node, outgoing[node][i])

@@ -54,13 +54,16 @@ proof fn link_finds_its_uses<K: Key + Owned, V, L>(
   }
 }
 
-// More keys and more uses don't change that.
-proof fn uses_last<K: Key + Owned, V, L>(
+// Links still find their uses once there are more keys and more uses. The prover applies this by
+// itself.
+proof fn growth_keeps_uses_found<K: Key + Owned, V, L>(
   outgoing: [List<Link>],
   slots: Map<K, Slot<K, V, L>>,
   more_outgoing: [List<Link>],
   more_slots: Map<K, Slot<K, V, L>>,
 ) {
+  about find_their_uses(outgoing, slots), find_their_uses(more_outgoing, more_slots)
+
   require find_their_uses(outgoing, slots) and outgoing.size == slots.size
   require more_outgoing.size == more_slots.size and slots.size <= more_slots.size
   require every n, links in more_outgoing {

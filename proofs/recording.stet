@@ -8,7 +8,8 @@ spec fn Table.has_nodes(self, mentions: [Mention<K, L>], nodes: [Size]) -> Bool 
   }
 }
 
-proof fn mentions_are_last<K: Key + Ordered + Copy + Owned, V: Owned, L: Ordered + Copy + Owned>(
+// A definition's mentions of a key are that key's final uses.
+proof fn mentions_end_the_uses<K: Key + Ordered + Copy + Owned, V: Owned, L: Ordered + Copy + Owned>(
   table: Table<K, V, L>,
   before: Table<K, V, L>,
   mentions: [Mention<K, L>],

@@ -85,19 +85,12 @@ pub fn Table.define(
   if @defined_at(key) is some(first) { fail Duplicate { key, first, second: at } }
 
   mentioned = @record_all(mentions, key)
-  spec recorded = self
   node = @slots.position_or_insert(key, Slot {})
   @tracker.grow_to(@slots.size)
   @links.grow_to(@slots.size)
   @slots.value_at(node).definition = Box.of(Definition { contents: value, at })
-  proof uses_last(recorded.links.outgoing, recorded.slots, @links.outgoing, @slots)
-  prove every to in mentioned {
-    ends_with_uses_by(@slots.value_at(to).uses, mentioned.count_of(to), key)
-  } by {
-    mentions_are_last(recorded, old self, mentions, mentioned, key, to)
-  }
-
   link_all(edit @links, node, mentioned, @slots, @tracker)
+
   spec unsettled = @tracker
   groups = @tracker.define(node, mentioned)
   proof references_of_keys(self, old self, node)
@@ -112,6 +105,9 @@ fn Table.record_all(edit self, mentions: [Mention<K, L>], by: K) -> List<Size> {
   }
 
   claim @has_nodes(mentions, result)
+  claim every node in result {
+    ends_with_uses_by(@slots.value_at(node).uses, result.count_of(node), by)
+  }
 
   shared_key = Frozen.of(by)
   var nodes = List<Size>()
@@ -125,6 +121,12 @@ fn Table.record_all(edit self, mentions: [Mention<K, L>], by: K) -> List<Size> {
     invariant @has_nodes(mentions[..done], nodes)
 
     nodes.push(@record(mention.key, Use { at: mention.at, by: shared_key }))
+  }
+
+  prove every node in nodes {
+    ends_with_uses_by(@slots.value_at(node).uses, nodes.count_of(node), by)
+  } by {
+    mentions_end_the_uses(self, old self, mentions, nodes, by, node)
   }
 
   nodes
@@ -149,7 +151,6 @@ fn Table.record(edit self, key: K, take use: Use<K, L>) -> Size {
   }
 
   @slots.value_at(node).uses.push(use)
-  proof uses_last(old @links.outgoing, old @slots, @links.outgoing, @slots)
   node
 }
 
