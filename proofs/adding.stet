@@ -103,16 +103,6 @@ spec fn are_targets(targets: [List<Size>], others: [List<Link>], moved: Moved) -
   }
 }
 
-proof fn links_are_pending<K: Key + Ordered + Copy + Owned, V: Owned, L: Ordered + Copy + Owned>(
-  other: Table<K, V, L>,
-  moved: Moved,
-  pending: [List<Size>],
-) {
-  require are_targets(pending, other.links.outgoing, moved)
-  require pending.size == other.slots.size and moved.nodes.size == other.slots.size
-  claim completion.are_pending(pending, other.tracker, moved.nodes)
-}
-
 // Whether the only change to some links is that there are more nodes.
 spec fn only_grew(outgoing: [List<Link>], before: [List<Link>]) -> Bool {
   before.size <= outgoing.size and every n, links in outgoing {
@@ -125,24 +115,118 @@ spec fn Table.is_apart_from(self, other: Table<K, V, L>) -> Bool {
   every key: K { @get(key) is none or other.get(key) is none }
 }
 
-// What the second table defines goes to nodes that are free for it.
-proof fn nodes_are_free<K: Key + Ordered + Copy + Owned, V: Owned, L: Ordered + Copy + Owned>(
+// An addition at the point where the second table's slots have moved, and the first's tracker and
+// links have grown to have a node for every key.
+spec data Addition<K: Key + Ordered + Copy + Owned, V: Owned, L: Ordered + Copy + Owned> {
   first: Table<K, V, L>,
   second: Table<K, V, L>,
   slots: Map<K, Slot<K, V, L>>,
+  tracker: Tracker,
+  links: Links,
   moved: Moved,
-  grown: Tracker,
-) {
-  require first.is_apart_from(second) and have_moved(slots, first.slots, second.slots, moved)
-  require grown.size() == slots.size and grown.only_grew_from(first.tracker)
-  claim completion.has_no_repeats(moved.nodes)
-  claim grown.has_room_for(second.tracker, moved.nodes)
+}
 
-  prove every n, node in moved.nodes {
-    second.tracker.status(n) == :undefined or grown.status(node) == :undefined
-  } by {
-    prove first.get(slots.key_at(node)) is none or second.get(slots.key_at(node)) is none
+spec fn Addition.new(
+  first: Table<K, V, L>,
+  second: Table<K, V, L>,
+  slots: Map<K, Slot<K, V, L>>,
+  tracker: Tracker,
+  links: Links,
+  moved: Moved,
+) -> Addition<K, V, L> {
+  Addition { first, second, slots, tracker, links, moved }
+}
+
+spec fn Addition.is_valid(self) -> Bool {
+  @first.is_apart_from(@second)
+    and have_moved(@slots, @first.slots, @second.slots, @moved)
+    and @tracker.size() == @slots.size
+    and @tracker.only_grew_from(@first.tracker)
+    and @links.outgoing.size == @slots.size
+    and only_grew(@links.outgoing, @first.links.outgoing)
+}
+
+// Whether `adopted` is that tracker with the second table's definitions, before it's settled.
+spec fn Addition.gives_tracker(self, adopted: Tracker) -> Bool {
+  @is_valid() and adopted.has_adopted(@tracker, @second.tracker, @moved.nodes)
+}
+
+// Whether `links` are those links with the second table's added.
+spec fn Addition.gives_links(self, links: Links) -> Bool {
+  @is_valid()
+    and have_links_moved(
+      links.outgoing, @links.outgoing, @second.links.outgoing, @moved, @moved.nodes.size,
+    )
+}
+
+// Whether a tracker has kept its mentions, and all that was complete.
+spec fn settles_into(adopted: Tracker, settled: Tracker) -> Bool {
+  settled.graph == adopted.graph and every node in 0..adopted.size() {
+    adopted.status(node) != :complete or settled.status(node) == :complete
   }
+}
+
+// `add_table` cites the next three lemmas, in this order. The rest of the file serves them.
+
+// What the second table defines goes to nodes that are free for it.
+proof fn Addition.has_room(self) {
+  require @is_valid()
+  claim completion.has_no_repeats(@moved.nodes)
+  claim @tracker.has_room_for(@second.tracker, @moved.nodes)
+  claim can_move_links(@links.outgoing, @second.links.outgoing, @moved)
+
+  prove every n, node in @moved.nodes {
+    @second.tracker.status(n) == :undefined or @tracker.status(node) == :undefined
+  } by {
+    prove @first.get(@slots.key_at(node)) is none or @second.get(@slots.key_at(node)) is none
+  }
+
+  undefined_has_no_links(@links, @tracker)
+  undefined_has_no_links(@second.links, @second.tracker)
+  @use_counts_fit()
+}
+
+// The table's own claims hold again once the links have moved, and the tracker has adopted the
+// second table's definitions and then settled.
+proof fn Addition.restores_the_table(self, links: Links, adopted: Tracker, settled: Tracker) {
+  require @gives_tracker(adopted) and @gives_links(links) and settles_into(adopted, settled)
+  claim every _, slot in @slots { slot.definition is not none or not slot.uses.is_empty() }
+  claim every node in 0..@slots.size {
+    (adopted.status(node) == :undefined) == (@slots.value_at(node).definition is none)
+  }
+
+  claim tracing.are_in_step(links, settled) and find_their_uses(links.outgoing, @slots)
+
+  @links_stay_in_step(links, adopted, settled)
+  @links_find_their_uses(links)
+}
+
+// What's known of the finished table's nodes is true of its keys.
+proof fn Addition.carries_over_to_keys(self, table: Table<K, V, L>, adopted: Tracker) {
+  require @gives_tracker(adopted)
+  require identical(table.slots, @slots) and table.tracker.graph == adopted.graph
+  claim table.has_both(@first, @second)
+  claim every key: K {
+    table.is_complete_in(adopted, key) == (@first.is_complete(key) or @second.is_complete(key))
+  }
+
+  @keys_have_both(table, adopted)
+  prove every node in 0..table.slots.size {
+    (adopted.status(node) == :complete)
+      == (@first.is_complete(table.slots.key_at(node))
+        or @second.is_complete(table.slots.key_at(node)))
+  }
+}
+
+// The prover applies this by itself, to what `move_links` returns.
+proof fn links_are_pending(links: Links, tracker: Tracker, moved: Moved, pending: [List<Size>]) {
+  about are_targets(pending, links.outgoing, moved),
+    completion.are_pending(pending, tracker, moved.nodes)
+
+  require tracing.are_in_step(links, tracker) and are_targets(pending, links.outgoing, moved)
+  require pending.size == tracker.size() and moved.nodes.size == tracker.size()
+
+  claim completion.are_pending(pending, tracker, moved.nodes)
 }
 
 proof fn undefined_has_no_links(links: Links, tracker: Tracker) {
@@ -152,95 +236,77 @@ proof fn undefined_has_no_links(links: Links, tracker: Tracker) {
   }
 }
 
-proof fn use_counts_fit<K: Key + Ordered + Copy + Owned, V: Owned, L: Ordered + Copy + Owned>(
-  before: Map<K, Slot<K, V, L>>,
-  second: Table<K, V, L>,
-  slots: Map<K, Slot<K, V, L>>,
-  moved: Moved,
-) {
-  require have_moved(slots, before, second.slots, moved)
-  claim every n, links in second.links.outgoing {
+proof fn Addition.use_counts_fit(self) {
+  require @is_valid()
+  claim every n, links in @second.links.outgoing {
     every link in links {
-      link.to < second.slots.size and moved.earlier_uses[link.to] + link.use_count <= 1 << 56
+      link.to < @second.slots.size and @moved.earlier_uses[link.to] + link.use_count <= 1 << 56
     }
   } by {
-    link_finds_its_uses(second.links.outgoing, second.slots, n, link)
+    link_finds_its_uses(@second.links.outgoing, @second.slots, n, link)
   }
 }
 
-// This and the next few restore the table's own claims.
-proof fn slots_stay_in_step<K: Key + Ordered + Copy + Owned, V: Owned, L: Ordered + Copy + Owned>(
-  first: Table<K, V, L>,
-  second: Table<K, V, L>,
-  slots: Map<K, Slot<K, V, L>>,
-  moved: Moved,
-  grown: Tracker,
-  adopted: Tracker,
-) {
-  require have_moved(slots, first.slots, second.slots, moved) and grown.size() == slots.size
-  require grown.only_grew_from(first.tracker)
-    and adopted.has_adopted(grown, second.tracker, moved.nodes)
-  claim every _, slot in slots { slot.definition is not none or not slot.uses.is_empty() }
-  claim every node in 0..slots.size {
-    (adopted.status(node) == :undefined) == (slots.value_at(node).definition is none)
-  }
-}
-
-proof fn links_stay_in_step<K: Key + Ordered + Copy + Owned, V: Owned, L: Ordered + Copy + Owned>(
-  first: Table<K, V, L>,
-  second: Table<K, V, L>,
-  linked: [List<Link>],
-  links: Links,
-  moved: Moved,
-  grown: Tracker,
-  adopted: Tracker,
-  settled: Tracker,
-) {
-  require linked.size == grown.size() and only_grew(linked, first.links.outgoing)
-  require can_move_links(linked, second.links.outgoing, moved)
-  require have_links_moved(links.outgoing, linked, second.links.outgoing, moved, moved.nodes.size)
-  require grown.only_grew_from(first.tracker)
-    and adopted.has_adopted(grown, second.tracker, moved.nodes)
-  require grown.has_room_for(second.tracker, moved.nodes)
-  require settled.graph == adopted.graph and every node in 0..adopted.size() {
-    adopted.status(node) != :complete or settled.status(node) == :complete
-  }
-
+proof fn Addition.links_stay_in_step(self, links: Links, adopted: Tracker, settled: Tracker) {
+  require @gives_tracker(adopted) and @gives_links(links) and settles_into(adopted, settled)
   claim tracing.are_in_step(links, settled)
 
-  prove every n, node in moved.nodes {
-    second.tracker.status(n) == :undefined
-      or (are_renumbered(links.outgoing[node], second.links.outgoing[n], moved)
-        and settled.graph[node] == completion.renumbered(second.tracker.graph[n], moved.nodes))
+  @has_room()
+  prove every n, node in @moved.nodes {
+    @second.tracker.status(n) == :undefined
+      or (are_renumbered(links.outgoing[node], @second.links.outgoing[n], @moved)
+        and settled.graph[node] == completion.renumbered(@second.tracker.graph[n], @moved.nodes))
   } by {
     // A definition that has no links goes to a node that had none.
-    if second.tracker.status(n) != :undefined and second.links.outgoing[n].is_empty() {
-      prove grown.status(node) == :undefined and linked[node].is_empty()
-      prove links.outgoing[node] == linked[node]
+    if @second.tracker.status(n) != :undefined and @second.links.outgoing[n].is_empty() {
+      prove @tracker.status(node) == :undefined and @links.outgoing[node].is_empty()
+      prove links.outgoing[node] == @links.outgoing[node]
     }
   }
 
-  prove every n, node in moved.nodes {
-    second.tracker.status(n) == :undefined
+  prove every n, node in @moved.nodes {
+    @second.tracker.status(n) == :undefined
       or tracing.is_in_step(links.outgoing[node], settled, node)
   } by {
-    if second.tracker.status(n) != :undefined {
-      moved_node_is_in_step(second, links.outgoing[node], moved, settled, n)
+    if @second.tracker.status(n) != :undefined {
+      moved_node_is_in_step(@second, links.outgoing[node], @moved, settled, n)
     }
   }
 
   prove every node in 0..settled.size() {
     tracing.is_in_step(links.outgoing[node], settled, node)
   } by {
-    if not (any n in 0..moved.nodes.size {
-      moved.nodes[n] == node and second.tracker.status(n) != :undefined
+    if not (any n in 0..@moved.nodes.size {
+      @moved.nodes[n] == node and @second.tracker.status(n) != :undefined
     }) {
-      prove links.outgoing[node] == linked[node] and settled.graph[node] == grown.graph[node]
-      prove every m in 0..grown.size() {
-        grown.status(m) != :complete or settled.status(m) == :complete
-      }
+      @kept_node_is_in_step(links, adopted, settled, node)
     }
   }
+}
+
+proof fn Addition.kept_node_is_in_step(
+  self,
+  links: Links,
+  adopted: Tracker,
+  settled: Tracker,
+  node: Size,
+) {
+  require @gives_tracker(adopted) and @gives_links(links) and settles_into(adopted, settled)
+  require node < @slots.size and every n, moved_to in @moved.nodes {
+    moved_to != node or @second.tracker.status(n) == :undefined
+  }
+
+  claim tracing.is_in_step(links.outgoing[node], settled, node)
+
+  @has_room()
+  undefined_has_no_links(@second.links, @second.tracker)
+  prove links.outgoing[node] == @links.outgoing[node]
+  prove settled.graph[node] == @tracker.graph[node]
+  prove every m in 0..@tracker.size() {
+    @tracker.status(m) != :complete or settled.status(m) == :complete
+  }
+
+  prove tracing.is_in_step(@links.outgoing[node], @tracker, node)
 }
 
 proof fn moved_node_is_in_step<K: Key + Ordered + Copy + Owned, V: Owned, L: Ordered + Copy + Owned>(
@@ -262,27 +328,18 @@ proof fn moved_node_is_in_step<K: Key + Ordered + Copy + Owned, V: Owned, L: Ord
   claim tracing.is_in_step(links, tracker, moved.nodes[n])
 }
 
-proof fn moved_links_find_their_uses<K: Key + Ordered + Copy + Owned, V: Owned, L: Ordered + Copy + Owned>(
-  first: Table<K, V, L>,
-  second: Table<K, V, L>,
-  slots: Map<K, Slot<K, V, L>>,
-  linked: [List<Link>],
-  outgoing: [List<Link>],
-  moved: Moved,
-) {
-  require have_moved(slots, first.slots, second.slots, moved)
-  require linked.size == slots.size and only_grew(linked, first.links.outgoing)
-  require have_links_moved(outgoing, linked, second.links.outgoing, moved, moved.nodes.size)
-  claim find_their_uses(outgoing, slots)
+proof fn Addition.links_find_their_uses(self, links: Links) {
+  require @gives_links(links)
+  claim find_their_uses(links.outgoing, @slots)
 
   // The first table's uses stay first, so its links still find them.
-  growth_keeps_uses_found(first.links.outgoing, first.slots, linked, slots)
-  prove every n, node in moved.nodes {
-    every i in 0..second.links.outgoing[n].size {
-      finds_its_uses(outgoing[node], slots, node, outgoing[node][i])
+  growth_keeps_uses_found(@first.links.outgoing, @first.slots, @links.outgoing, @slots)
+  prove every n, node in @moved.nodes {
+    every i in 0..@second.links.outgoing[n].size {
+      finds_its_uses(links.outgoing[node], @slots, node, links.outgoing[node][i])
     }
   } by {
-    moved_link_finds_its_uses(first.slots, second, slots, outgoing[node], moved, n, i)
+    moved_link_finds_its_uses(@first.slots, @second, @slots, links.outgoing[node], @moved, n, i)
   }
 }
 
@@ -303,37 +360,25 @@ proof fn moved_link_finds_its_uses<K: Key + Ordered + Copy + Owned, V: Owned, L:
   link_finds_its_uses(second.links.outgoing, second.slots, n, others[i])
 }
 
-// The rest carry what's known of nodes over to keys. `grown` is the first table's tracker once it
-// has a node for every key, and `adopted` is that with the second's definitions, before it's
-// settled.
-proof fn keys_have_both<K: Key + Ordered + Copy + Owned, V: Owned, L: Ordered + Copy + Owned>(
-  table: Table<K, V, L>,
-  first: Table<K, V, L>,
-  second: Table<K, V, L>,
-  moved: Moved,
-  grown: Tracker,
-  adopted: Tracker,
-) {
-  require first.is_apart_from(second) and have_moved(table.slots, first.slots, second.slots, moved)
-  require grown.only_grew_from(first.tracker)
-    and adopted.has_adopted(grown, second.tracker, moved.nodes)
+proof fn Addition.keys_have_both(self, table: Table<K, V, L>, adopted: Tracker) {
+  require @gives_tracker(adopted) and identical(table.slots, @slots)
   require table.tracker.graph == adopted.graph
-  claim table.has_both(first, second)
+  claim table.has_both(@first, @second)
 
-  slots_have_both(table, first, second, moved)
+  slots_have_both(table, @first, @second, @moved)
   prove every a: K {
     every b: K {
-      table.refers_to(a, b) == (first.refers_to(a, b) or second.refers_to(a, b))
+      table.refers_to(a, b) == (@first.refers_to(a, b) or @second.refers_to(a, b))
     }
   } by {
-    if second.slots.position(a) is some(n) and second.get(a) is not none {
-      prove first.get(a) is none and not first.refers_to(a, b)
-      moved_references(table, second, moved.nodes, n, b)
+    if @second.slots.position(a) is some(n) and @second.get(a) is not none {
+      prove @first.get(a) is none and not @first.refers_to(a, b)
+      moved_references(table, @second, @moved.nodes, n, b)
     } else {
-      prove not second.refers_to(a, b)
+      prove not @second.refers_to(a, b)
       if table.slots.position(a) is some(node) {
-        prove table.tracker.graph[node] == grown.graph[node]
-        kept_references(table, first, grown, node, b)
+        prove table.tracker.graph[node] == @tracker.graph[node]
+        kept_references(table, @first, @tracker, node, b)
       }
     }
   }
@@ -390,26 +435,4 @@ proof fn kept_references<K: Key + Ordered + Copy + Owned, V: Owned, L: Ordered +
   require table.tracker.graph[node] == grown.graph[node]
   claim table.refers_to(table.slots.key_at(node), key)
     == first.refers_to(table.slots.key_at(node), key)
-}
-
-proof fn complete_keys_are_adopted<K: Key + Ordered + Copy + Owned, V: Owned, L: Ordered + Copy + Owned>(
-  table: Table<K, V, L>,
-  first: Table<K, V, L>,
-  second: Table<K, V, L>,
-  moved: Moved,
-  grown: Tracker,
-  adopted: Tracker,
-) {
-  require first.is_apart_from(second) and have_moved(table.slots, first.slots, second.slots, moved)
-  require grown.size() == table.slots.size and grown.only_grew_from(first.tracker)
-  require adopted.has_adopted(grown, second.tracker, moved.nodes)
-  claim every key: K {
-    table.is_complete_in(adopted, key) == (first.is_complete(key) or second.is_complete(key))
-  }
-
-  prove every node in 0..table.slots.size {
-    (adopted.status(node) == :complete)
-      == (first.is_complete(table.slots.key_at(node))
-        or second.is_complete(table.slots.key_at(node)))
-  }
 }

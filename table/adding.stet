@@ -56,34 +56,22 @@ pub fn Table.add_table(edit self, edit other: Table<K, V, L>) -> List<List<K>>
   moved = move_slots(edit @slots, slots)
   @tracker.grow_to(@slots.size)
   @links.grow_to(@slots.size)
-  spec grown = @tracker
-  spec linked = @links.outgoing
-  proof {
-    nodes_are_free(old self, old other, @slots, moved, grown)
-    undefined_has_no_links(@links, grown)
-    undefined_has_no_links(links, tracker)
-    use_counts_fit(old @slots, old other, @slots, moved)
-  }
+  spec addition = Addition.new(old self, old other, @slots, @tracker, @links, moved)
+  proof addition.has_room()
 
   // The links stand in for the mentions. Finding those by each use's `by` would hash a definition's
   // key once for each of its mentions, and it may be long and they may be many.
   pending = move_links(edit @links, links, moved)
-  proof links_are_pending(old other, moved, pending)
   roots = @tracker.adopt(tracker, moved.nodes, pending)
-  spec tracker_before = @tracker
+
+  spec unsettled = @tracker
   groups = @tracker.settle(roots)
   proof {
-    slots_stay_in_step(old self, old other, @slots, moved, grown, tracker_before)
-    links_stay_in_step(old self, old other, linked, @links, moved, grown, tracker_before, @tracker)
-    moved_links_find_their_uses(old self, old other, @slots, linked, @links.outgoing, moved)
+    addition.restores_the_table(@links, unsettled, @tracker)
+    addition.carries_over_to_keys(self, unsettled)
   }
 
-  proof {
-    keys_have_both(self, old self, old other, moved, grown, tracker_before)
-    complete_keys_are_adopted(self, old self, old other, moved, grown, tracker_before)
-  }
-
-  @announce(groups, proof_only(tracker_before))
+  @announce(groups, proof_only(unsettled))
 }
 
 // Returns the keys that another table defines again, sorted. It only looks at that table's keys.
