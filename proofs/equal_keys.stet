@@ -1,9 +1,9 @@
 // A key can stand in for any that's equal to it. The prover takes that for granted of most keys,
 // but not of one that holds a `()`, and an importer's keys may.
 //
-// A proof about a Table needs no step for this, since the type claims it of its own slots. Only a
-// function that looks keys up in a bare Map, as `move_slots` does, has to cite
-// `keys_have_one_position`. If it doesn't, its proof fails just for those keys.
+// A proof about a Table needs no step for this, since the type claims it of its own slots. It only
+// has to be said of a bare Map, and the sign is a proof that fails just for those keys. Then cite
+// `keys_have_one_position`, as `move_slots` does, or claim it of a result, as `sorted_map` does.
 
 part of forwardrefs
 

@@ -22,9 +22,29 @@ proof fn keys_are_ordered<K: Key + Ordered>() {
   }
 }
 
-// This stands in for `all_distinct`, which the prover can't follow when the key is `()`.
-spec fn has_distinct_keys<K: Key, V>(entries: [(K, V)]) -> Bool {
-  every j in 0..entries.size {
-    every i in 0..j { entries[i].0 != entries[j].0 }
+// So a sort can compare items by their keys.
+proof fn can_sort_by_key<T, K: Key + Ordered>(items: [T], key_of: pure fn(T) -> read K) {
+  claim is_strict_weak_order(items, (a, b) => key_of(a) < key_of(b))
+
+  keys_are_ordered<K>()
+}
+
+// Whether no two items have the same key.
+spec fn has_distinct_keys<T, K: Key>(items: [T], key_of: pure fn(T) -> read K) -> Bool {
+  every j in 0..items.size {
+    every i in 0..j { key_of(items[i]) != key_of(items[j]) }
   }
+}
+
+// A sort only promises that no key is less than an earlier one. If none repeats, they ascend. For
+// tuples with a list in them, the prover has to be shown those two facts separately.
+proof fn sorted_keys_ascend<T, K: Key + Ordered>(items: [T], key_of: pure fn(T) -> read K) {
+  require has_distinct_keys(items, key_of)
+  require every j in 0..items.size {
+    every i in 0..j { not key_of(items[j]) < key_of(items[i]) }
+  }
+
+  claim items.strictly_sorted((a, b) => key_of(a) < key_of(b))
+
+  keys_are_ordered<K>()
 }

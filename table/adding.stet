@@ -80,7 +80,7 @@ fn Table.duplicates_in(self, other: Table<K, V, L>) -> List<Duplicate<K, L>> {
 
   var duplicates = List<Duplicate<K, L>>()
   for key, slot in other.slots {
-    invariant duplicates.all_distinct(found => found.key)
+    invariant has_distinct_keys(duplicates, found => found.key)
     invariant every found in duplicates { @is_duplicate(other, found) and not _rest.has(found.key) }
     invariant every both: K {
       if @get(both) is not none and other.get(both) is not none and not _rest.has(both) {
@@ -93,13 +93,7 @@ fn Table.duplicates_in(self, other: Table<K, V, L>) -> List<Duplicate<K, L>> {
     }
   }
 
-  proof keys_are_ordered<K>()
-  duplicates.sort_with((a, b) => a.key < b.key)
-  prove duplicates.all_distinct(found => found.key)
-  prove every j in 0..duplicates.size {
-    every i in 0..j { not duplicates[j].key < duplicates[i].key }
-  }
-
+  sort_by_key(edit duplicates, found => found.key)
   duplicates
 }
 

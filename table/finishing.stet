@@ -21,9 +21,7 @@ pub fn Table.missing(self) -> List<Missing<K, L>> {
     identical(missing.places, @uses(missing.key).map(use => use.at).sorted())
   }
 
-  claim every j in 0..result.size {
-    every i in 0..j { result[i].key < result[j].key }
-  }
+  claim result.strictly_sorted((a, b) => a.key < b.key)
 
   var missing = List<Missing<K, L>>()
   for key, slot in @slots {
@@ -32,7 +30,7 @@ pub fn Table.missing(self) -> List<Missing<K, L>> {
       identical(found.places, @uses(found.key).map(use => use.at).sorted())
     }
 
-    invariant missing.all_distinct(found => found.key)
+    invariant has_distinct_keys(missing, found => found.key)
     invariant every other: K {
       if @is_missing(other) and not _rest.has(other) {
         any found in missing { found.key == other }
@@ -44,13 +42,7 @@ pub fn Table.missing(self) -> List<Missing<K, L>> {
     }
   }
 
-  proof keys_are_ordered<K>()
-  missing.sort_with((a, b) => a.key < b.key)
-  prove missing.all_distinct(found => found.key)
-  prove every j in 0..missing.size {
-    every i in 0..j { not missing[j].key < missing[i].key }
-  }
-
+  sort_by_key(edit missing, found => found.key)
   missing
 }
 
@@ -69,11 +61,7 @@ pub fn Table.finish(take self) -> Map<K, V> fails Unresolved<K, L> {
     every key: K { result.has(key) == (old self).is_complete(key) }
   }
 
-  claim if succeeds {
-    every j in 0..result.size {
-      every i in 0..j { result.key_at(i) < result.key_at(j) }
-    }
-  }
+  claim if succeeds { is_ascending(result.keys()) }
 
   missing = @missing()
   if not missing.is_empty() { fail Unresolved { missing } }
@@ -110,9 +98,9 @@ pub fn Table.finish_partial(take self) -> Partial<K, V, L> {
   claim identical(result.missing, (old self).missing())
 
   // The map has just the complete entries, and nothing in it refers to a key outside it.
+  claim every key: K { result.complete.has(key) == (old self).is_complete(key) }
   claim every key: K {
-    result.complete.has(key) == (old self).is_complete(key)
-      and (not result.complete.has(key) or identical(result.complete.get(key), (old self).get(key)))
+    not result.complete.has(key) or identical(result.complete.get(key), (old self).get(key))
   }
 
   claim every a: K {
@@ -129,20 +117,16 @@ pub fn Table.finish_partial(take self) -> Partial<K, V, L> {
     }
   }
 
-  claim every j in 0..result.complete.size {
-    every i in 0..j { result.complete.key_at(i) < result.complete.key_at(j) }
-  }
-
-  claim every j in 0..result.held_back.size {
-    every i in 0..j { result.held_back[i].key < result.held_back[j].key }
-  }
+  claim is_ascending(result.complete.keys())
+  claim result.held_back.strictly_sorted((a, b) => a.key < b.key)
 
   spec table = self
   missing = @missing()
   routes = @routes()
   var complete = List<(K, V)>(), held_back = List<HeldBack<K, V, L>>()
   for node, (key, slot) in take @slots.into_list() {
-    invariant has_distinct_keys(complete) and held_back.all_distinct(held => held.key)
+    invariant has_distinct_keys(complete, entry => entry.0)
+      and has_distinct_keys(held_back, held => held.key)
     invariant every entry in complete {
       table.is_before(entry.0, node)
         and table.is_complete(entry.0)
@@ -171,13 +155,7 @@ pub fn Table.finish_partial(take self) -> Partial<K, V, L> {
     }
   }
 
-  proof keys_are_ordered<K>()
-  held_back.sort_with((a, b) => a.key < b.key)
-  prove held_back.all_distinct(found => found.key)
-  prove every j in 0..held_back.size {
-    every i in 0..j { not held_back[j].key < held_back[i].key }
-  }
-
+  sort_by_key(edit held_back, held => held.key)
   Partial { complete: sorted_map(complete), held_back, missing }
 }
 

@@ -180,9 +180,7 @@ pub spec fn Table.has_duplicates(
         any duplicate in duplicates { duplicate.key == key }
       }
     })
-    and every j in 0..duplicates.size {
-      every i in 0..j { duplicates[i].key < duplicates[j].key }
-    }
+    and duplicates.strictly_sorted((a, b) => a.key < b.key)
 }
 
 // Whether a table has just the definitions, uses and references of two others, with the first's
@@ -203,6 +201,8 @@ pub spec fn Table.has_both(self, first: Table<K, V, L>, second: Table<K, V, L>) 
     }
 }
 
+// Whether some keys are sorted, with no repeats. Of items that have keys, claims say the same by
+// std's `strictly_sorted`.
 pub spec fn is_ascending<K: Ordered>(keys: [K]) -> Bool {
   every j in 0..keys.size {
     every i in 0..j { keys[i] < keys[j] }
