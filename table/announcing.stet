@@ -3,7 +3,11 @@
 part of forwardrefs
 
 // Returns the keys of the groups of nodes that the tracker has just released.
-fn Table.announce(self, groups: [List<Size>], unsettled: ProofOnly<Tracker>) -> List<List<K>> {
+inline fn Table.announce(
+  self,
+  groups: [List<Size>],
+  unsettled: ProofOnly<Tracker>,
+) -> List<List<K>> {
   proved require @tracker.has_released(groups, unsettled)
   proved require @tracker.has_released_whole_cycles(groups, unsettled)
   proved require every group in groups { @tracker.is_one_cycle(group) }
