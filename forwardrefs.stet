@@ -97,7 +97,7 @@ pub type Table<K: Key + Ordered + Copy + Owned, V: Owned, L: Ordered + Copy + Ow
   claim every node in 0..@slots.size {
     (@tracker.status(node) == :undefined) == (@slots.value_at(node).definition is none)
   }
-  claim tracing.are_in_step(@links, @tracker) and find_their_uses(@links.outgoing, @slots)
+  claim tracing.are_in_step(@links, @tracker) and find_their_uses(@links.outgoing(), @slots)
 
 pub fn Table.new() -> Table<K, V, L> {
   claim never panics

@@ -49,9 +49,11 @@ internal fn distances_to(undefined: [Size], links: Links, tracker: Tracker) -> M
     }
   }
 
-  var search = Search.new(undefined, links.incoming)
+  var search = Search.new(undefined, proof_only(links.incoming()))
   for pass in 0..tracker.size() {
-    invariant search.done == pass and search.graph == links.incoming and search.starts == undefined
+    invariant search.done == pass
+      and search.graph == links.incoming()
+      and search.starts == undefined
 
     node = search.next() else break
     search.follow(links.sources(node))
@@ -137,8 +139,9 @@ fn search_to_nearest(start: Size, links: Links, tracker: Tracker) -> (Search, Si
 
 // Returns a waiting node's links that begin a shortest chain.
 internal fn first_links(node: Size, distances: Map<Size, Size>, links: Links) -> List<Link> {
-  proved require node < links.outgoing.size and distances.has(node)
-  claim result == links.outgoing[node].filter(link => distances.get(link.to) == distances[node] - 1)
+  proved require node < links.outgoing().size and distances.has(node)
+  claim result
+    == links.outgoing()[node].filter(link => distances.get(link.to) == distances[node] - 1)
 
   left = distances[node] - 1
   links.from(node).filter(link => distances.get(link.to) == left)
@@ -167,8 +170,8 @@ pub spec fn is_in_step(links: [Link], tracker: Tracker, node: Size) -> Bool {
 }
 
 pub spec fn are_in_step(links: Links, tracker: Tracker) -> Bool {
-  links.outgoing.size == tracker.size()
-    and every node, outgoing in links.outgoing { is_in_step(outgoing, tracker, node) }
+  links.outgoing().size == tracker.size()
+    and every node, outgoing in links.outgoing() { is_in_step(outgoing, tracker, node) }
 }
 
 // Whether this many mentions, or fewer, get from a node to an undefined one.

@@ -142,8 +142,8 @@ spec fn Addition.is_valid(self) -> Bool {
     and have_moved(@slots, @first.slots, @second.slots, @moved)
     and @tracker.size() == @slots.size
     and @tracker.only_grew_from(@first.tracker)
-    and @links.outgoing.size == @slots.size
-    and only_grew(@links.outgoing, @first.links.outgoing)
+    and @links.outgoing().size == @slots.size
+    and only_grew(@links.outgoing(), @first.links.outgoing())
 }
 
 // Whether `adopted` is that tracker with the second table's definitions, before it's settled.
@@ -155,7 +155,11 @@ spec fn Addition.gives_tracker(self, adopted: Tracker) -> Bool {
 spec fn Addition.gives_links(self, links: Links) -> Bool {
   @is_valid()
     and have_links_moved(
-      links.outgoing, @links.outgoing, @second.links.outgoing, @moved, @moved.nodes.size,
+      links.outgoing(),
+      @links.outgoing(),
+      @second.links.outgoing(),
+      @moved,
+      @moved.nodes.size,
     )
 }
 
@@ -173,7 +177,7 @@ proof fn Addition.has_room(self) {
   require @is_valid()
   claim completion.has_no_repeats(@moved.nodes)
   claim @tracker.has_room_for(@second.tracker, @moved.nodes)
-  claim can_move_links(@links.outgoing, @second.links.outgoing, @moved)
+  claim can_move_links(@links.outgoing(), @second.links.outgoing(), @moved)
 
   prove every n, node in @moved.nodes {
     @second.tracker.status(n) == :undefined or @tracker.status(node) == :undefined
@@ -195,7 +199,7 @@ proof fn Addition.restores_the_table(self, links: Links, adopted: Tracker, settl
     (adopted.status(node) == :undefined) == (@slots.value_at(node).definition is none)
   }
 
-  claim tracing.are_in_step(links, settled) and find_their_uses(links.outgoing, @slots)
+  claim tracing.are_in_step(links, settled) and find_their_uses(links.outgoing(), @slots)
 
   @links_stay_in_step(links, adopted, settled)
   @links_find_their_uses(links)
@@ -220,10 +224,10 @@ proof fn Addition.carries_over_to_keys(self, table: Table<K, V, L>, adopted: Tra
 
 // The prover applies this by itself, to what `move_links` returns.
 proof fn links_are_pending(links: Links, tracker: Tracker, moved: Moved, pending: [List<Size>]) {
-  about are_targets(pending, links.outgoing, moved),
+  about are_targets(pending, links.outgoing(), moved),
     completion.are_pending(pending, tracker, moved.nodes)
 
-  require tracing.are_in_step(links, tracker) and are_targets(pending, links.outgoing, moved)
+  require tracing.are_in_step(links, tracker) and are_targets(pending, links.outgoing(), moved)
   require pending.size == tracker.size() and moved.nodes.size == tracker.size()
 
   claim completion.are_pending(pending, tracker, moved.nodes)
@@ -231,19 +235,19 @@ proof fn links_are_pending(links: Links, tracker: Tracker, moved: Moved, pending
 
 proof fn undefined_has_no_links(links: Links, tracker: Tracker) {
   require tracing.are_in_step(links, tracker)
-  claim every node, outgoing in links.outgoing {
+  claim every node, outgoing in links.outgoing() {
     tracker.status(node) != :undefined or outgoing.is_empty()
   }
 }
 
 proof fn Addition.use_counts_fit(self) {
   require @is_valid()
-  claim every n, links in @second.links.outgoing {
+  claim every n, links in @second.links.outgoing() {
     every link in links {
       link.to < @second.slots.size and @moved.earlier_uses[link.to] + link.use_count <= 1 << 56
     }
   } by {
-    link_finds_its_uses(@second.links.outgoing, @second.slots, n, link)
+    link_finds_its_uses(@second.links.outgoing(), @second.slots, n, link)
   }
 }
 
@@ -254,27 +258,27 @@ proof fn Addition.links_stay_in_step(self, links: Links, adopted: Tracker, settl
   @has_room()
   prove every n, node in @moved.nodes {
     @second.tracker.status(n) == :undefined
-      or (are_renumbered(links.outgoing[node], @second.links.outgoing[n], @moved)
+      or (are_renumbered(links.outgoing()[node], @second.links.outgoing()[n], @moved)
         and settled.graph[node] == completion.renumbered(@second.tracker.graph[n], @moved.nodes))
   } by {
     // A definition that has no links goes to a node that had none.
-    if @second.tracker.status(n) != :undefined and @second.links.outgoing[n].is_empty() {
-      prove @tracker.status(node) == :undefined and @links.outgoing[node].is_empty()
-      prove links.outgoing[node] == @links.outgoing[node]
+    if @second.tracker.status(n) != :undefined and @second.links.outgoing()[n].is_empty() {
+      prove @tracker.status(node) == :undefined and @links.outgoing()[node].is_empty()
+      prove links.outgoing()[node] == @links.outgoing()[node]
     }
   }
 
   prove every n, node in @moved.nodes {
     @second.tracker.status(n) == :undefined
-      or tracing.is_in_step(links.outgoing[node], settled, node)
+      or tracing.is_in_step(links.outgoing()[node], settled, node)
   } by {
     if @second.tracker.status(n) != :undefined {
-      moved_node_is_in_step(@second, links.outgoing[node], @moved, settled, n)
+      moved_node_is_in_step(@second, links.outgoing()[node], @moved, settled, n)
     }
   }
 
   prove every node in 0..settled.size() {
-    tracing.is_in_step(links.outgoing[node], settled, node)
+    tracing.is_in_step(links.outgoing()[node], settled, node)
   } by {
     if not (any n in 0..@moved.nodes.size {
       @moved.nodes[n] == node and @second.tracker.status(n) != :undefined
@@ -296,17 +300,17 @@ proof fn Addition.kept_node_is_in_step(
     moved_to != node or @second.tracker.status(n) == :undefined
   }
 
-  claim tracing.is_in_step(links.outgoing[node], settled, node)
+  claim tracing.is_in_step(links.outgoing()[node], settled, node)
 
   @has_room()
   undefined_has_no_links(@second.links, @second.tracker)
-  prove links.outgoing[node] == @links.outgoing[node]
+  prove links.outgoing()[node] == @links.outgoing()[node]
   prove settled.graph[node] == @tracker.graph[node]
   prove every m in 0..@tracker.size() {
     @tracker.status(m) != :complete or settled.status(m) == :complete
   }
 
-  prove tracing.is_in_step(@links.outgoing[node], @tracker, node)
+  prove tracing.is_in_step(@links.outgoing()[node], @tracker, node)
 }
 
 proof fn moved_node_is_in_step<K: Key + Ordered + Copy + Owned, V: Owned, L: Ordered + Copy + Owned>(
@@ -322,7 +326,7 @@ proof fn moved_node_is_in_step<K: Key + Ordered + Copy + Owned, V: Owned, L: Ord
       and (second.tracker.status(k) != :complete or tracker.status(node) == :complete)
   }
 
-  require are_renumbered(links, second.links.outgoing[n], moved)
+  require are_renumbered(links, second.links.outgoing()[n], moved)
   require tracker.graph[moved.nodes[n]]
     == completion.renumbered(second.tracker.graph[n], moved.nodes)
   claim tracing.is_in_step(links, tracker, moved.nodes[n])
@@ -330,16 +334,16 @@ proof fn moved_node_is_in_step<K: Key + Ordered + Copy + Owned, V: Owned, L: Ord
 
 proof fn Addition.links_find_their_uses(self, links: Links) {
   require @gives_links(links)
-  claim find_their_uses(links.outgoing, @slots)
+  claim find_their_uses(links.outgoing(), @slots)
 
   // The first table's uses stay first, so its links still find them.
-  growth_keeps_uses_found(@first.links.outgoing, @first.slots, @links.outgoing, @slots)
+  growth_keeps_uses_found(@first.links.outgoing(), @first.slots, @links.outgoing(), @slots)
   prove every n, node in @moved.nodes {
-    every i in 0..@second.links.outgoing[n].size {
-      finds_its_uses(links.outgoing[node], @slots, node, links.outgoing[node][i])
+    every i in 0..@second.links.outgoing()[n].size {
+      finds_its_uses(links.outgoing()[node], @slots, node, links.outgoing()[node][i])
     }
   } by {
-    moved_link_finds_its_uses(@first.slots, @second, @slots, links.outgoing[node], @moved, n, i)
+    moved_link_finds_its_uses(@first.slots, @second, @slots, links.outgoing()[node], @moved, n, i)
   }
 }
 
@@ -353,11 +357,11 @@ proof fn moved_link_finds_its_uses<K: Key + Ordered + Copy + Owned, V: Owned, L:
   i: Size,
 ) {
   require have_moved(slots, before, second.slots, moved) and n < second.slots.size
-  require are_renumbered(links, second.links.outgoing[n], moved) and i < links.size
+  require are_renumbered(links, second.links.outgoing()[n], moved) and i < links.size
   claim finds_its_uses(links, slots, moved.nodes[n], links[i])
 
-  others = second.links.outgoing[n]
-  link_finds_its_uses(second.links.outgoing, second.slots, n, others[i])
+  others = second.links.outgoing()[n]
+  link_finds_its_uses(second.links.outgoing(), second.slots, n, others[i])
 }
 
 proof fn Addition.keys_have_both(self, table: Table<K, V, L>, adopted: Tracker) {

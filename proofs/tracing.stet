@@ -226,7 +226,7 @@ spec fn has_gone_back(search: Search, tracker: Tracker) -> Bool {
 
 proof fn went_back(search: Search, links: Links, tracker: Tracker) {
   require are_in_step(links, tracker)
-    and search.graph == links.incoming
+    and search.graph == links.incoming()
     and search.done == search.depths.size
   require every node in search.starts { tracker.status(node) == :undefined }
   claim has_gone_back(search, tracker)

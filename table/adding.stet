@@ -123,26 +123,32 @@ fn move_slots<K: Key + Copy + Owned, V: Owned, L: Owned>(
 
 // Renumbers another table's links and adds them. It returns the nodes that each node's links go to.
 fn move_links(edit links: Links, others: Links, moved: Moved) -> List<List<Size>> {
-  proved require can_move_links(links.outgoing, others.outgoing, moved)
+  proved require can_move_links(links.outgoing(), others.outgoing(), moved)
   claim have_links_moved(
-    links.outgoing,
-    old links.outgoing,
-    others.outgoing,
+    links.outgoing(),
+    (old links).outgoing(),
+    others.outgoing(),
     moved,
     moved.nodes.size,
   )
-  claim are_targets(result, others.outgoing, moved) and result.size == moved.nodes.size
+  claim are_targets(result, others.outgoing(), moved) and result.size == moved.nodes.size
 
   var targets = List<List<Size>>()
   for n, node in moved.nodes {
-    invariant have_links_moved(links.outgoing, old links.outgoing, others.outgoing, moved, n)
-    invariant are_targets(targets, others.outgoing, moved) and targets.size == n
+    invariant have_links_moved(
+      links.outgoing(),
+      (old links).outgoing(),
+      others.outgoing(),
+      moved,
+      n,
+    )
+    invariant are_targets(targets, others.outgoing(), moved) and targets.size == n
 
     outgoing = others.from(n)
-    spec before = links.outgoing
+    spec before = links.outgoing()
     for done, link in outgoing {
-      invariant every m, kept in links.outgoing { (m == node and done > 0) or kept == before[m] }
-      invariant done == 0 or are_renumbered(links.outgoing[node], outgoing[..done], moved)
+      invariant every m, kept in links.outgoing() { (m == node and done > 0) or kept == before[m] }
+      invariant done == 0 or are_renumbered(links.outgoing()[node], outgoing[..done], moved)
 
       links.add(node, moved.nodes[link.to], moved.earlier_uses[link.to] + link.use_count)
     }

@@ -116,18 +116,18 @@ fn Table.first_step(self, node: Size, distances: Map<Size, Size>) -> Mention<Siz
   }
 
   times = choices.count(choice => choice.to == best.to)
-  prove times == times_linked(@links.outgoing[node], best.to)
+  prove times == times_linked(@links.outgoing()[node], best.to)
   Mention { key: best.to, at: @first_place(best, times, proof_only(node)) }
 }
 
 // Returns the first place, as they sort, where a definition mentions what it links to.
 fn Table.first_place(self, link: Link, times: Size, node: ProofOnly<Size>) -> L {
-  proved require node < @slots.size and @links.outgoing[node].has(link)
-  proved require times == times_linked(@links.outgoing[node], link.to)
+  proved require node < @slots.size and @links.outgoing()[node].has(link)
+  proved require times == times_linked(@links.outgoing()[node], link.to)
   claim never panics
   claim @is_used_by(@slots.key_at(link.to), result, @slots.key_at(node))
 
-  proof link_finds_its_uses(@links.outgoing, @slots, node, link)
+  proof link_finds_its_uses(@links.outgoing(), @slots, node, link)
   uses = @slots.value_at(link.to).uses[link.use_count - times..link.use_count]
   uses.map(use => use.at).sorted()[0]
 }

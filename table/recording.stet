@@ -163,37 +163,37 @@ fn link_all<K: Key + Owned, V, L>(
   slots: Map<K, Slot<K, V, L>>,
   tracker: Tracker,
 ) {
-  proved require links.outgoing.size == slots.size and tracker.size() == slots.size
-  proved require node < slots.size and links.outgoing[node].is_empty()
-  proved require find_their_uses(links.outgoing, slots)
+  proved require links.outgoing().size == slots.size and tracker.size() == slots.size
+  proved require node < slots.size and links.outgoing()[node].is_empty()
+  proved require find_their_uses(links.outgoing(), slots)
   proved require every to in mentioned {
     to < slots.size
       and ends_with_uses_by(slots.value_at(to).uses, mentioned.count_of(to), slots.key_at(node))
   }
 
-  claim links.outgoing.size == slots.size and find_their_uses(links.outgoing, slots)
-  claim every n, outgoing in links.outgoing { n == node or outgoing == (old links).outgoing[n] }
-  claim every link in links.outgoing[node] { mentioned.has(link.to) }
+  claim links.outgoing().size == slots.size and find_their_uses(links.outgoing(), slots)
+  claim every n, outgoing in links.outgoing() { n == node or outgoing == (old links).outgoing()[n] }
+  claim every link in links.outgoing()[node] { mentioned.has(link.to) }
   claim every to in mentioned {
-    tracker.status(to) == :complete or any link in links.outgoing[node] { link.to == to }
+    tracker.status(to) == :complete or any link in links.outgoing()[node] { link.to == to }
   }
 
   for done, to in mentioned {
-    invariant links.outgoing.size == slots.size
-    invariant every n, outgoing in links.outgoing {
-      n == node or outgoing == (old links).outgoing[n]
+    invariant links.outgoing().size == slots.size
+    invariant every n, outgoing in links.outgoing() {
+      n == node or outgoing == (old links).outgoing()[n]
     }
 
-    invariant every link in links.outgoing[node] {
+    invariant every link in links.outgoing()[node] {
       mentioned.has(link.to) and link.use_count == slots.value_at(link.to).uses.size
     }
 
     invariant every n in 0..slots.size {
-      times_linked(links.outgoing[node], n) <= mentioned[..done].count_of(n)
+      times_linked(links.outgoing()[node], n) <= mentioned[..done].count_of(n)
     }
 
     invariant every n in mentioned[..done] {
-      tracker.status(n) == :complete or any link in links.outgoing[node] { link.to == n }
+      tracker.status(n) == :complete or any link in links.outgoing()[node] { link.to == n }
     }
 
     if tracker.status(to) != :complete { links.add(node, to, slots.value_at(to).uses.size) }
