@@ -150,7 +150,7 @@ internal fn Tracker.grow_to(edit self, size: Size) {
   for node in @nodes.size..size {
     invariant @size() == node and @only_grew_from(old self)
 
-    proof paths.paths_last(@graph, @graph + [[]])
+    proof paths.growth_keeps_paths(@graph, @graph + [[]])
     @graph = proof_only(@graph + [[]])
     @heads = proof_only(@heads + [node])
     @nodes.push(Node { group: node })
@@ -250,7 +250,7 @@ internal fn Tracker.adopt(
     every mention in mentions { @status(mention) == :complete or @graph[node].has(mention) }
   }
 
-  proof paths.paths_last(@graph, graph)
+  proof paths.growth_keeps_paths(@graph, graph)
   @graph = proof_only(graph)
   roots
 }
@@ -268,7 +268,7 @@ inline fn Tracker.start_waiting(edit self, node: Size, take mentions: List<Size>
   @nodes[node].status = :waiting
   @graph = proof_only(@graph.with_item_at(node, mentions))
   proof {
-    paths.paths_last(old @graph, @graph)
+    paths.growth_keeps_paths(old @graph, @graph)
     paths.leads_to_mentions(@graph, node)
   }
 
@@ -280,7 +280,7 @@ inline fn Tracker.start_waiting(edit self, node: Size, take mentions: List<Size>
 // the groups that this completes, each after those that it leads to.
 internal inline fn Tracker.settle(edit self, take roots: List<Size>) -> List<List<Size>> {
   proved require @are_the_roots(roots) and @has_woken_all_but([])
-  claim @has_same_graph(old self) and @is_settled()
+  claim @has_same_definitions(old self) and @is_settled()
   claim @has_released(result, old self)
   claim every group in result { @is_one_cycle(group) }
   claim @has_released_whole_cycles(result, old self)
@@ -432,7 +432,7 @@ fn Tracker.merge_with_awaited(edit self, start: Size) {
 // Marks a group's members as complete, and returns them.
 fn Tracker.release(edit self, group: Size) -> List<Size> {
   proved require group < @size() and @groups[group].pending.is_empty() and @has_woken_all_but([])
-  claim @has_same_graph(old self) and has_no_repeats(result)
+  claim @has_same_definitions(old self) and has_no_repeats(result)
   claim every n in result { n < @size() }
   claim result == (old @groups)[group].members
   claim every n in 0..@size() {

@@ -11,11 +11,11 @@ part proofs/forest
 
 // `up` is the node's parent in its splay tree. At the top of a splay tree it's the node that the
 // whole path hangs from, which has no link back, or none if the path begins at a root.
-type Links { left: Size? = none, right: Size? = none, up: Size? = none }
+type Node { left: Size? = none, right: Size? = none, up: Size? = none }
 
 // Nodes are numbered from 0, in the order that they're added. Only `nodes` exists at run time.
 pub type Forest {
-  nodes: List<Links>,
+  nodes: List<Node>,
   pub readonly trees: ProofOnly<Trees>,
   spans: ProofOnly<List<Span>>,
 }
@@ -54,7 +54,7 @@ internal fn Forest.add(edit self) {
 
   @trees = proof_only(Trees { parents: @trees.parents + [none], ranks: @trees.ranks + [0] })
   @spans = proof_only(@spans + [Span { first: @nodes.size, last: @nodes.size, count: 1 }])
-  @nodes.push(Links {})
+  @nodes.push(Node {})
 }
 
 // Makes a root the child of a node in another tree.

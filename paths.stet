@@ -96,7 +96,7 @@ pub proof fn path_goes_on(graph: [List<Size>], from: Size, node: Size, next: Siz
   paths_join(graph, from, node, next)
 }
 
-proof fn path_lasts(graph: [List<Size>], larger: [List<Size>], from: Size, to: Size) {
+proof fn growth_keeps_path(graph: [List<Size>], larger: [List<Size>], from: Size, to: Size) {
   require is_part_of(graph, larger) and leads_to(graph, from, to)
   claim leads_to(larger, from, to)
 
@@ -109,14 +109,14 @@ proof fn path_lasts(graph: [List<Size>], larger: [List<Size>], from: Size, to: S
   }
 }
 
-pub proof fn paths_last(graph: [List<Size>], larger: [List<Size>]) {
+pub proof fn growth_keeps_paths(graph: [List<Size>], larger: [List<Size>]) {
   require is_part_of(graph, larger)
   claim every from: Size {
     every to: Size {
       if leads_to(graph, from, to) { leads_to(larger, from, to) }
     }
   } by {
-    path_lasts(graph, larger, from, to)
+    growth_keeps_path(graph, larger, from, to)
   }
 }
 

@@ -2,14 +2,15 @@
 
 part of completion
 
-spec fn Tracker.has_same_graph(self, other: Tracker) -> Bool {
+// Whether the same nodes are defined, with the same mentions.
+spec fn Tracker.has_same_definitions(self, other: Tracker) -> Bool {
   @graph == other.graph and every n in 0..@size() {
     (@status(n) == :undefined) == (other.status(n) == :undefined)
   }
 }
 
 spec fn Tracker.has_same_statuses(self, other: Tracker) -> Bool {
-  @has_same_graph(other) and every n in 0..@size() { @status(n) == other.status(n) }
+  @has_same_definitions(other) and every n in 0..@size() { @status(n) == other.status(n) }
 }
 
 spec fn Tracker.has_same_waits(self, other: Tracker) -> Bool {

@@ -5,13 +5,13 @@ part of forest
 // The part of a path that's in a node's splay subtree: its two ends, and how many nodes it has.
 spec data Span { first: Size, last: Size, count: Int }
 
-spec fn is_top(nodes: [Links], n: Size) -> Bool {
+spec fn is_top(nodes: [Node], n: Size) -> Bool {
   not (nodes.get(n)?.up is some(up)
     and nodes.get(up) is some(above)
     and (above.left == n or above.right == n))
 }
 
-spec fn is_in_range(nodes: [Links], spans: [Span], n: Size) -> Bool {
+spec fn is_in_range(nodes: [Node], spans: [Span], n: Size) -> Bool {
   require n < nodes.size and spans.size == nodes.size
 
   (nodes[n].left else n) < nodes.size
@@ -23,32 +23,32 @@ spec fn is_in_range(nodes: [Links], spans: [Span], n: Size) -> Bool {
 }
 
 // A node's span, as worked out from its children's.
-spec fn span_of(links: Links, spans: [Span], n: Size) -> Span {
+spec fn span_of(node: Node, spans: [Span], n: Size) -> Span {
   alone = Span { first: n, last: n, count: 0 }
-  left = if links.left is some(child) and child < spans.size { spans[child] } else { alone }
-  right = if links.right is some(child) and child < spans.size { spans[child] } else { alone }
+  left = if node.left is some(child) and child < spans.size { spans[child] } else { alone }
+  right = if node.right is some(child) and child < spans.size { spans[child] } else { alone }
   Span { first: left.first, last: right.last, count: left.count + 1 + right.count }
 }
 
-spec fn refreshed(nodes: [Links], spans: [Span], n: Size) -> [Span] {
+spec fn refreshed(nodes: [Node], spans: [Span], n: Size) -> [Span] {
   require n < nodes.size and n < spans.size
 
   spans.with_item_at(n, span_of(nodes[n], spans, n))
 }
 
 // In a splay tree's order, each node comes just after its parent in the trees.
-spec fn agrees_with_trees(nodes: [Links], spans: [Span], trees: Trees, n: Size) -> Bool {
+spec fn agrees_with_trees(nodes: [Node], spans: [Span], trees: Trees, n: Size) -> Bool {
   require n < nodes.size and spans.size == nodes.size and trees.parents.size == nodes.size
   require every i in 0..nodes.size { is_in_range(nodes, spans, i) }
 
-  links = nodes[n]
-  spans[n] == span_of(links, spans, n)
-    and (links.left is none or links.left != links.right)
-    and (links.left is not some(left)
+  node = nodes[n]
+  spans[n] == span_of(node, spans, n)
+    and (node.left is none or node.left != node.right)
+    and (node.left is not some(left)
       or (nodes[left].up == n and trees.parents[n] == spans[left].last))
-    and (links.right is not some(right)
+    and (node.right is not some(right)
       or (nodes[right].up == n and trees.parents[spans[right].first] == n))
-    and (not is_top(nodes, n) or links.up == trees.parents[spans[n].first])
+    and (not is_top(nodes, n) or node.up == trees.parents[spans[n].first])
 }
 
 // Whether each splay tree has the same top as before, unless `node` has taken its place.

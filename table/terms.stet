@@ -209,7 +209,8 @@ pub spec fn is_ascending<K: Ordered>(keys: [K]) -> Bool {
   }
 }
 
-// Whether the only change to the tracker is that it has more undefined nodes.
+// Whether the same keys are defined, with the same references and statuses. There may be more
+// undefined keys, since a use adds no reference.
 pub spec fn Table.has_same_graph(self, before: Table<K, V, L>) -> Bool {
   @tracker.only_grew_from(before.tracker)
     and every node in 0..before.slots.size { @slots.key_at(node) == before.slots.key_at(node) }
