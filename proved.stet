@@ -1,7 +1,10 @@
 // The rules that are about a whole history of calls. The package's users can't import this.
 //
-// A generic function's claims are proved for the types that it's called with, so the code here has
-// to call each of the table's functions.
+// They're proved for `Names`, and so is each function of the table that they call.
+
+// This has a different job, which is to get the table proved for other types.
+part proofs/other_types
+
 import ./forwardrefs { Duplicate, Mention, Table }
 
 pub data Definition { key: Text, value: Int, at: Int, mentions: List<Mention<Text, Int>> }
@@ -203,96 +206,6 @@ pub fn is_given_back_once(table: Names, key: Text) -> Bool {
     :waiting => not partial.complete.has(key) and is_held
     :complete => partial.complete.get(key) == table.get(key) and not is_held
   }
-}
-
-// Whether a table takes a definition, with the types that are hardest on its claims. An importer
-// that has claims of its own proves the table's again for its types, and can't mend one that fails.
-// A float may not equal itself, and the prover needs help to see that lists are in a total order.
-pub fn takes_lists_and_floats(
-  key: List<Text>,
-  value: F64,
-  at: F64,
-  mentions: [Mention<List<Text>, F64>],
-) -> Bool {
-  claim succeeds and result
-
-  takes_definition(key, value, at, mentions)
-}
-
-// Whether a table of those types is taken in by an empty one, which announces nothing again.
-pub fn adds_lists_and_floats(take other: Table<List<Text>, F64, F64>, key: List<Text>) -> Bool {
-  claim succeeds and result
-
-  is_taken_in(other, key)
-}
-
-// Whether both are true of keys that hold an empty tuple. The prover needs help to see that one of
-// those can stand in for another that's equal to it.
-pub fn takes_empty_tuples(
-  key: (Text, ()),
-  mentions: [Mention<(Text, ()), Int>],
-  take other: Table<(Text, ()), Int, Int>,
-) -> Bool {
-  claim succeeds and result
-
-  takes_definition(key, 0, 0, mentions) and is_taken_in(other, key)
-}
-
-// Whether they're true of tuples that hold a list, whose order is the hardest for the prover.
-pub fn takes_lists_in_tuples(
-  key: (List<Text>, ()),
-  mentions: [Mention<(List<Text>, ()), F64>],
-  take other: Table<(List<Text>, ()), F64, F64>,
-) -> Bool {
-  claim succeeds and result
-
-  takes_definition(key, 0.0, 0.0, mentions) and is_taken_in(other, key)
-}
-
-// Whether they're true of the empty tuple itself.
-pub fn takes_the_empty_tuple(
-  mentions: [Mention<(), Int>],
-  take other: Table<(), Int, Int>,
-) -> Bool {
-  claim succeeds and result
-
-  takes_definition((), 0, 0, mentions) and is_taken_in(other, ())
-}
-
-fn takes_definition<K: Key + Ordered + Copy + Owned, V: Copy + Owned, L: Ordered + Copy + Owned>(
-  key: K,
-  value: V,
-  at: L,
-  mentions: [Mention<K, L>],
-) -> Bool {
-  claim succeeds and result
-
-  var table = Table<K, V, L>.new()
-  _ = table.define(key, value, at, mentions)
-  table.use(key, at)
-  if table.status(key) == :undefined or table.uses(key).is_empty() { return false }
-  if table.get(key) is none or table.defined_at(key) is none { return false }
-  if table.waits_for(key).is_empty() != table.why_waiting(key).is_empty() { return false }
-  if not table.holds_back(key).is_empty() { return false }
-  if (copy table).finish_partial().complete.has(key) != (table.status(key) == :complete) {
-    return false
-  }
-
-  values = table.finish() catch _ { return true }
-  values.has(key)
-}
-
-fn is_taken_in<K: Key + Ordered + Copy + Owned, V: Owned, L: Ordered + Copy + Owned>(
-  take other: Table<K, V, L>,
-  key: K,
-) -> Bool {
-  claim succeeds and result
-
-  var table = Table<K, V, L>.new()
-  (was_defined, was_complete) = (other.get(key) is not none, other.status(key) == :complete)
-  groups = table.add_table(edit other)
-  (table.get(key) is not none) == was_defined
-    and not (was_complete and groups.any(group => group.has(key)))
 }
 
 fn table_after(steps: [Step]) -> Names {

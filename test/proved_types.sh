@@ -21,7 +21,7 @@ for name in $names; do
   for types in '<Text, Int, Int>' '<List<Text>, F64, F64>' '<(List<Text>, ()), F64, F64>' \
       '<(Text, ()), Int, Int>' '<(), Int, Int>'; do
     if ! grep ': proved (for these instances: ' verdicts | grep -qF "$name$types"; then
-      echo "$name isn't proved for $types. Give it a claim, and call it in proved.stet."
+      echo "$name isn't proved for $types. Give it a claim, and call it in proved.stet and proofs/other_types.stet."
       exit 1
     fi
   done
