@@ -12,7 +12,7 @@ part table/announcing, table/sorting, table/terms
 
 // These only help to prove the claims in those.
 part proofs/recording, proofs/adding, proofs/announcing, proofs/finishing, proofs/sorting
-part proofs/equal_keys, proofs/linked_uses, proofs/same_answers
+part proofs/equal_keys, proofs/linked_uses, proofs/same_references
 
 import ./completion { Tracker }
 import ./links { Link, Links }

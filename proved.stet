@@ -2,6 +2,8 @@
 //
 // They're proved for `Names`, and so is each function of the table that they call.
 
+part proofs/histories
+
 // This has a different job, which is to get the table proved for other types.
 part proofs/other_types
 
@@ -14,123 +16,25 @@ pub type Names = Table<Text, Int, Int>
 // Any way to make a table, by taking steps and adding tables that were made in the same way.
 pub type Plan = empty | then(Plan, Step) | added(Plan, Plan)
 
-// Whether two orders of the same steps leave the same keys missing, or else finish with the same
-// map, in the same order.
-pub fn order_is_ignored(steps: [Step], reordered: [Step]) -> Bool {
+// Whether two orders of the same steps give tables that are alike.
+pub fn order_is_ignored(steps: [Step], reordered: [Step], key: Text) -> Bool {
   proved require is_permutation(steps, reordered) and defines_each_once(steps)
   claim succeeds and result
 
-  first = table_after(steps)
-  second = table_after(reordered)
+  (first, second) = (table_after(steps), table_after(reordered))
   proof same_contents(first, second, steps, reordered)
-  finish_alike(first, second)
+  are_alike(first, second, key)
 }
 
-fn finish_alike(take first: Names, take second: Names) -> Bool {
-  proved require have_same_contents(first, second)
-  claim succeeds and result
-
-  first_missing = first.missing()
-  second_missing = second.missing()
-  proof same_members_sorted(first_missing, second_missing, (a, b) => a.key < b.key)
-  first_map = first.finish() catch first_error {
-    _ = second.finish() catch second_error { return first_error == second_error }
-    return false
-  }
-
-  second_map = second.finish() catch _ { return false }
-  proof same_members_sorted(first_map.keys(), second_map.keys(), (a, b) => a < b)
-  first_map.into_list() == second_map.into_list()
-}
-
-// Whether two orders of the same steps give the same answers to the three questions, apart from the
-// places in a chain.
-pub fn questions_ignore_order(steps: [Step], reordered: [Step], key: Text) -> Bool {
-  proved require is_permutation(steps, reordered) and defines_each_once(steps)
-  claim succeeds and result
-
-  first = table_after(steps)
-  second = table_after(reordered)
-  proof same_contents(first, second, steps, reordered)
-  answer_alike(first, second, key)
-}
-
-fn answer_alike(first: Names, second: Names, key: Text) -> Bool {
-  proved require have_same_contents(first, second)
-  claim result
-
-  proof first.waits_as(second)
-  awaited = (first.waits_for(key), second.waits_for(key))
-  proof same_members_sorted(awaited.0, awaited.1, (a, b) => a < b)
-  held = (first.holds_back(key), second.holds_back(key))
-  proof same_members_sorted(held.0, held.1, (a, b) => a < b)
-  if awaited.0 != awaited.1 or held.0 != held.1 { return false }
-
-  (a, b) = (first.why_waiting(key), second.why_waiting(key))
-  proof if not a.is_empty() {
-    first.has_same_next(second, key, a[0].key, a.size - 1, b[0].key, b.size - 1)
-  }
-
-  if a.size != b.size { return false }
-  for i in 0..a.size {
-    spec from = if i == 0 { key } else { a[i - 1].key }
-    proof first.has_same_next(second, from, a[i].key, a.size - 1 - i, b[i].key, a.size - 1 - i)
-    if a[i].key != b[i].key { return false }
-  }
-
-  true
-}
-
-// Whether they give the same partial finish, apart from the places of the first steps.
-pub fn partial_finish_ignores_order(steps: [Step], reordered: [Step]) -> Bool {
-  proved require is_permutation(steps, reordered) and defines_each_once(steps)
-  claim succeeds and result
-
-  first = table_after(steps)
-  second = table_after(reordered)
-  proof same_contents(first, second, steps, reordered)
-  finish_partly_alike(first, second)
-}
-
-fn finish_partly_alike(first: Names, second: Names) -> Bool {
-  proved require have_same_contents(first, second)
-  claim result
-
-  proof first.waits_as(second)
-  missing = (first.missing(), second.missing())
-  proof same_members_sorted(missing.0, missing.1, (x, y) => x.key < y.key)
-  a = (copy first).finish_partial()
-  b = (copy second).finish_partial()
-  proof same_members_sorted(a.complete.keys(), b.complete.keys(), (x, y) => x < y)
-  if a.missing != b.missing or a.complete.entry_list() != b.complete.entry_list() { return false }
-
-  held = (a.held_back.map(entry => copy entry.key), b.held_back.map(entry => copy entry.key))
-  proof same_members_sorted(held.0, held.1, (x, y) => x < y)
-  if held.0 != held.1 { return false }
-  for i, x in a.held_back {
-    y = b.held_back[i]
-    proof first.holds_back_as(second, x, y)
-    if x.value != y.value or x.at != y.at { return false }
-    if x.first_step.key.value != y.first_step.key.value or x.ends_at.value != y.ends_at.value {
-      return false
-    }
-  }
-
-  true
-}
-
-// Whether tables that are added to each other, in any way, answer as one table does that's given
-// the same steps in any order, apart from the places in chains.
+// Whether tables that are added to each other, in any way, are like one table that's given the same
+// steps in any order.
 pub fn adding_is_as_recording(plan: Plan, steps: [Step], key: Text) -> Bool {
   proved require is_permutation(steps_of(plan), steps) and defines_each_once(steps)
   claim succeeds and result
 
-  first = table_from(plan)
-  second = table_after(steps)
+  (first, second) = (table_from(plan), table_after(steps))
   proof same_contents(first, second, steps_of(plan), steps)
-  answer_alike(first, second, key)
-    and finish_partly_alike(first, second)
-    and finish_alike(first, second)
+  are_alike(first, second, key)
 }
 
 // Whether any steps, even with refused definitions among them, announce a key once if they complete
@@ -206,6 +110,88 @@ pub fn is_given_back_once(table: Names, key: Text) -> Bool {
     :waiting => not partial.complete.has(key) and is_held
     :complete => partial.complete.get(key) == table.get(key) and not is_held
   }
+}
+
+fn are_alike(first: Names, second: Names, key: Text) -> Bool {
+  proved require have_same_contents(first, second)
+  claim succeeds and result
+
+  answer_alike(first, second, key)
+    and finish_partly_alike(first, second)
+    and finish_alike(first, second)
+}
+
+// Whether they give the same answers to the three questions, apart from the places in a chain.
+fn answer_alike(first: Names, second: Names, key: Text) -> Bool {
+  proved require have_same_contents(first, second)
+  claim result
+
+  proof first.waits_as(second)
+  awaited = (first.waits_for(key), second.waits_for(key))
+  proof same_members_sorted(awaited.0, awaited.1, (a, b) => a < b)
+  held = (first.holds_back(key), second.holds_back(key))
+  proof same_members_sorted(held.0, held.1, (a, b) => a < b)
+  if awaited.0 != awaited.1 or held.0 != held.1 { return false }
+
+  (a, b) = (first.why_waiting(key), second.why_waiting(key))
+  proof if not a.is_empty() {
+    first.has_same_next(second, key, a[0].key, a.size - 1, b[0].key, b.size - 1)
+  }
+
+  if a.size != b.size { return false }
+  for i in 0..a.size {
+    spec from = if i == 0 { key } else { a[i - 1].key }
+    proof first.has_same_next(second, from, a[i].key, a.size - 1 - i, b[i].key, a.size - 1 - i)
+    if a[i].key != b[i].key { return false }
+  }
+
+  true
+}
+
+// Whether they leave the same keys missing, or else finish with the same map, in the same order.
+fn finish_alike(take first: Names, take second: Names) -> Bool {
+  proved require have_same_contents(first, second)
+  claim succeeds and result
+
+  first_missing = first.missing()
+  second_missing = second.missing()
+  proof same_members_sorted(first_missing, second_missing, (a, b) => a.key < b.key)
+  first_map = first.finish() catch first_error {
+    _ = second.finish() catch second_error { return first_error == second_error }
+    return false
+  }
+
+  second_map = second.finish() catch _ { return false }
+  proof same_members_sorted(first_map.keys(), second_map.keys(), (a, b) => a < b)
+  first_map.into_list() == second_map.into_list()
+}
+
+// Whether they give the same partial finish, apart from the places of the first steps.
+fn finish_partly_alike(first: Names, second: Names) -> Bool {
+  proved require have_same_contents(first, second)
+  claim result
+
+  proof first.waits_as(second)
+  missing = (first.missing(), second.missing())
+  proof same_members_sorted(missing.0, missing.1, (x, y) => x.key < y.key)
+  a = (copy first).finish_partial()
+  b = (copy second).finish_partial()
+  proof same_members_sorted(a.complete.keys(), b.complete.keys(), (x, y) => x < y)
+  if a.missing != b.missing or a.complete.entry_list() != b.complete.entry_list() { return false }
+
+  held = (a.held_back.map(entry => copy entry.key), b.held_back.map(entry => copy entry.key))
+  proof same_members_sorted(held.0, held.1, (x, y) => x < y)
+  if held.0 != held.1 { return false }
+  for i, x in a.held_back {
+    y = b.held_back[i]
+    proof first.holds_back_as(second, x, y)
+    if x.value != y.value or x.at != y.at { return false }
+    if x.first_step.key.value != y.first_step.key.value or x.ends_at.value != y.ends_at.value {
+      return false
+    }
+  }
+
+  true
 }
 
 fn table_after(steps: [Step]) -> Names {
@@ -310,12 +296,10 @@ fn apply(edit table: Names, step: Step) -> List<List<Text>> fails Duplicate<Text
   }
 }
 
+// The rules above are written in terms of these definitions, which are never compiled.
+
 pub spec fn defines(step: Step, key: Text) -> Bool {
   step is :define(definition) and definition.key == key
-}
-
-spec fn mentions(step: Step, key: Text) -> Bool {
-  step is :define(definition) and definition.mentions.any(mention => mention.key == key)
 }
 
 // Otherwise the order would decide which definition is refused.
@@ -329,111 +313,4 @@ pub spec fn steps_of(plan: Plan) -> [Step] {
     :then(earlier, step) => steps_of(earlier) + [step]
     :added(first, second) => steps_of(first) + steps_of(second)
   }
-}
-
-spec fn places(table: Names, key: Text) -> [Int] { table.uses(key).map(use => use.at) }
-
-spec fn times_in(groups: [List<Text>], key: Text) -> Int {
-  groups.sum(group => group.count(each => each == key))
-}
-
-spec fn times_asked(step: Step, key: Text, at: Int) -> Int {
-  match step {
-    :use(mention) => if mention.key == key and mention.at == at { 1 } else { 0 }
-    :define(definition) =>
-      definition.mentions.count(mention => mention.key == key and mention.at == at)
-  }
-}
-
-// Whether a table holds just what some steps gave it. None of this depends on their order.
-spec fn has_recorded(table: Names, steps: [Step]) -> Bool {
-  (every step in steps {
-    step is not :define(definition) or table.get(definition.key) == definition.value
-  })
-    and (every key: Text {
-      table.get(key) is none or any step in steps { defines(step, key) }
-    })
-    and every key: Text {
-      every at: Int {
-        places(table, key).count_of(at) == steps.sum(step => times_asked(step, key, at))
-      }
-    }
-}
-
-// Whether a table has just the references in some steps, and knows where each key was defined.
-spec fn has_linked(table: Names, steps: [Step]) -> Bool {
-  (every step in steps {
-    step is not :define(definition) or table.defined_at(definition.key) == definition.at
-  })
-    and every a: Text {
-      every b: Text {
-        table.refers_to(a, b) == any step in steps { defines(step, a) and mentions(step, b) }
-      }
-    }
-}
-
-spec fn have_same_contents(a: Names, b: Names) -> Bool {
-  a.has_same_references(b) and every key: Text {
-    a.get(key) == b.get(key)
-      and a.defined_at(key) == b.defined_at(key)
-      and places(a, key).sorted() == places(b, key).sorted()
-  }
-}
-
-proof fn same_contents(a: Names, b: Names, steps: [Step], reordered: [Step]) {
-  require is_permutation(steps, reordered) and has_recorded(a, steps) and has_recorded(b, reordered)
-  require has_linked(a, steps) and has_linked(b, reordered)
-  claim have_same_contents(a, b)
-
-  same_answers(a, b, steps, reordered)
-}
-
-proof fn parts_define_once(first: [Step], second: [Step]) {
-  require defines_each_once(first + second)
-  claim defines_each_once(first) and defines_each_once(second)
-  claim every key: Text {
-    not (first.any(step => defines(step, key)) and second.any(step => defines(step, key)))
-  }
-}
-
-proof fn has_steps_of_both(table: Names, a: Names, b: Names, a_steps: [Step], b_steps: [Step]) {
-  require table.has_both(a, b) and every key: Text { a.get(key) is none or b.get(key) is none }
-  require has_recorded(a, a_steps) and has_linked(a, a_steps)
-  require has_recorded(b, b_steps) and has_linked(b, b_steps)
-  claim has_recorded(table, a_steps + b_steps)
-  claim has_linked(table, a_steps + b_steps)
-}
-
-proof fn same_records(a: Names, b: Names, steps: [Step], reordered: [Step], key: Text) {
-  require is_permutation(steps, reordered) and has_recorded(a, steps) and has_recorded(b, reordered)
-  claim a.get(key) == b.get(key)
-  claim is_permutation(places(a, key), places(b, key))
-}
-
-proof fn same_answers(a: Names, b: Names, steps: [Step], reordered: [Step]) {
-  require is_permutation(steps, reordered) and has_recorded(a, steps) and has_recorded(b, reordered)
-  claim every key: Text {
-    a.get(key) == b.get(key)
-      and a.is_missing(key) == b.is_missing(key)
-      and places(a, key).sorted() == places(b, key).sorted()
-  } by {
-    same_records(a, b, steps, reordered, key)
-  }
-}
-
-proof fn is_first_definition(steps: [Step], at: Size, key: Text) {
-  require at < steps.size and defines(steps[at], key) and defines_each_once(steps)
-  claim every step in steps[..at] { not defines(step, key) }
-
-  prove steps.count(step => defines(step, key))
-    == steps[..at].count(step => defines(step, key)) + steps[at..].count(step => defines(step, key))
-}
-
-proof fn counts_once(groups: [List<Text>], key: Text) {
-  require every group in groups { forwardrefs.is_ascending(group) }
-  require every j, later in groups {
-    every earlier in groups[..j] { not (earlier.has(key) and later.has(key)) }
-  }
-
-  claim times_in(groups, key) == Int(groups.any(group => group.has(key)))
 }
