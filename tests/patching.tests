@@ -1,5 +1,6 @@
 // Patches places in the way that README.md gives. "b@3" is a mention of b at place 3.
 import ./helpers { Names, define }
+import ./model { Action, Logged, TableIndex, act, converted }
 
 // Returns each key and place that's patched, sorted. `defined` has every key that was passed to
 // `define`, in any table.
@@ -37,64 +38,25 @@ test "a place is patched though its key was announced earlier, but only if the k
     == [("nest", 4), ("straw", 1), ("straw", 3)]
 }
 
-// With so few keys, steps often repeat a definition, and tables often can't be added.
-type Name = a | b | c | d | e
-type Step = use(Name) | define(Name, List<Name>) | add_next | add_previous
-type FileIndex = Int where 0 <= it <= 2
-
-// A table, beside a plain log of what it has accepted.
-type File {
-  table: Names = Names.new(),
-  places: List<(Text, Int)> = [],
-  definitions: List<(Text, List<Text>)> = [],
-}
-
-fn File.use(edit self, key: Str, at: Int) {
-  @table.use(key, at)
-  @places.push((key, at))
-}
-
-fn File.define(edit self, key: Str, at: Int, others: List<Text>) {
-  define(edit @table, key, at, others.map(other => "{other}@{at}").join(" ")) catch _ { return }
-  for other in others { @places.push((other, at)) }
-  @definitions.push((key, others))
-}
-
-fn File.add(edit self, edit other: File) {
-  _ = @table.add_table(edit other.table) catch _ { return }
-  @places.append(replace(edit other.places, []))
-  @definitions.append(replace(edit other.definitions, []))
-}
-
-// Starts from the definitions, and drops any that mentions a key that isn't left.
-fn File.complete_keys(self) -> List<Text> {
-  var left = copy @definitions
-  for _ in @definitions {
-    left = left.filter(((_, others)) => others.all(other => left.any(((key, _)) => key == other)))
-  }
-
-  left.map(((key, _)) => copy key)
-}
+const all_names: List<Text> = ["a", "b", "c", "d", "e", "f"]
 
 test "each place of a complete key is patched once, and no other, after any history" (
-  steps: List<(FileIndex, Step)>,
+  actions: List<(TableIndex, Action)>,
 ) {
-  var files = List.filled(3, File {}), defined = Set<Text>()
-  for at, (index, step) in steps {
-    match step {
-      :use(key) => files[index].use(key.name, at)
-      :define(key, others) => {
-        defined.add(key.name)
-        files[index].define(key.name, at, others.map(other => Text(other.name)))
-      }
-      :add_next => files.edit_two(index, (index + 1) % 3, (a, b) => a.add(edit b))
-      :add_previous => files.edit_two(index, (index + 2) % 3, (a, b) => a.add(edit b))
-    }
+  var tables = List.filled(3, Logged<Text, Text>.new(all_names)), defined = Set<Text>()
+  for n, (index, action) in actions {
+    if action is :step(:define(definition)) { defined.add(all_names[definition.key]) }
+
+    // No two steps share a place, so one that's patched twice can't hide one that's missed.
+    act(edit tables, index, action, step => {
+      converted(step, key => copy all_names[key], value => "{value}", line => 10 * n + line)
+    })
   }
 
-  for file in files {
-    complete = file.complete_keys()
-    expect patches(file.table, defined)
-      == file.places.filter(((key, _)) => complete.has(key)).sorted()
+  for logged in tables {
+    places = logged.history.complete_keys()
+      .flat_map(key => { logged.history.uses(key).map(use => (copy key, use.at)) })
+
+    expect patches(logged.table, defined) == places.sorted()
   }
 }
