@@ -42,7 +42,7 @@ fn expect_agreement(graph: [List<Size>], order: [Size]) {
 }
 
 // Renumbering a graph gives another of these graphs, so one order of definitions covers them all.
-test "it agrees with the model on every graph of four nodes" {
+test "the tracker agrees with the model on every graph of four nodes" {
   for edges in 0..1 << 16 {
     graph = List.filled_by(4, from => {
       List<Size>.filled_by(4, to => to).filter(to => ((edges >> (4 * from + to)) & 1) == 1)
@@ -56,7 +56,7 @@ type NodeCount = Int where 1 <= it <= 40
 type MostMentions = Int where 1 <= it <= 5
 
 // Mentioning only near neighbors makes long chains of small cycles.
-test "it agrees with the model on larger graphs" (
+test "the tracker agrees with the model on larger graphs" (
   seed: u32,
   size: NodeCount,
   most: MostMentions,

@@ -12,7 +12,10 @@ fn plain_root(parents: [Size?], node: Size) -> Size {
   root
 }
 
-test "it finds the same roots as following each node's parent" (seed: u32, extra_nodes: u8) {
+test "the forest finds the same roots as following each node's parent" (
+  seed: u32,
+  extra_nodes: u8,
+) {
   size = 1 + Int(extra_nodes)
   var rng = random.new(seed), forest = forest_of(size), parents = List<Size?>.filled(size, none)
   for _ in 0..10 * size {

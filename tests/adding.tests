@@ -20,7 +20,7 @@ test "each table's definitions complete the other's entries" {
   expect lines(second.finish_partial()).is_empty()
 }
 
-test "values that can't be copied move too" {
+test "adding a table moves values that can't be copied" {
   var (first, second) = farm_and_nest(key => Deed { name: key })
   expect first.add_table(edit second) == [["nest"], ["farm"]]
   expect first.finish().map((_, deed) => copy deed.name) == ["farm", "nest", "straw"]
@@ -113,7 +113,7 @@ test "keys that both tables define are reported with both locations, and neither
     == "barn is defined at 1, and again at 14; cow is defined at 3, and again at 11"
 }
 
-test "a refusal loses no value that can't be copied" {
+test "a refused addition loses no value that can't be copied" {
   var (first, second) = farm_and_nest(key => Deed { name: key })
   _ = second.define("straw", Deed { name: "other straw" }, 12)
   expect first.add_table(edit second) fails _

@@ -84,7 +84,7 @@ fn random_mentions(
   })
 }
 
-test "every answer agrees with the model, after each definition" (
+test "on a random graph, every answer agrees with the model after each definition" (
   seed: u32,
   size: KeyCount,
   is_local: Bool,
@@ -126,7 +126,7 @@ fn File.add(edit self, edit other: File) {
 
 type MostMentions = Int where 1 <= it <= 4
 
-test "so do the answers and the groups, after each table is added to another" (
+test "on a random graph, the answers and the groups agree with the model after each addition" (
   seed: u32,
   size: KeyCount,
   most: MostMentions,

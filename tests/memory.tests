@@ -14,6 +14,19 @@ test "a long key isn't stored again for each of its definition's mentions" {
   expect count == 20_000
 }
 
+// Finishes a table both ways, and returns how many things those listed.
+fn listed_by_finishes<K: Key + Ordered + Copy + Owned, V: Copy + Owned, L: Ordered + Copy + Owned>(
+  take table: Table<K, V, L>,
+) -> Int {
+  held_back = (copy table).finish_partial().held_back.size
+  values = table.finish() catch unresolved { return held_back + unresolved.missing.size }
+  held_back + values.size
+}
+
+// The caller, the table and an answer may each hold a copy of the bytes, in lists that have room to
+// grow.
+fn limits_for(bytes: Int) -> tasks.Limits { tasks.Limits { memory: (1 << 20) + 6 * bytes } }
+
 type Length = short | long
 type Count = few | many
 
@@ -55,16 +68,12 @@ fn run(steps: [Step]) -> Int {
     listed += table.holds_back(mention.key).size
   }
 
-  listed += (copy table).finish_partial().held_back.size
-
-  values = table.finish() catch unresolved { return listed + unresolved.missing.size }
-  listed + values.size
+  listed + listed_by_finishes(table)
 }
 
 test "memory is in proportion to the bytes that are passed, whichever are long" (steps: Steps) {
-  // The caller, the table and an answer may each hold a copy, in lists that have room to grow.
-  memory = (1 << 20) + 6 * steps.sum(step => step.bytes())
-  expect tasks.isolated(limits: tasks.Limits { memory }, () => run(steps)) >= min(steps.size, 1)
+  limits = limits_for(steps.sum(step => step.bytes()))
+  expect tasks.isolated(limits: limits, () => run(steps)) >= min(steps.size, 1)
 }
 
 test "adding a table doesn't store a long key again for each of its mentions" {
@@ -96,7 +105,7 @@ test "a key that's only used takes no room for a value" {
     == 100_000
 }
 
-test "nor does it when its table is added to another, which is finished partly" {
+test "a key that's only used takes no room for a value when it's added and finished partly" {
   count = tasks.isolated(limits: hundred_megabytes, () => {
     var table = Pages.new(), other = pages_used(100_000)
     _ = table.add_table(edit other)
@@ -106,7 +115,7 @@ test "nor does it when its table is added to another, which is finished partly" 
   expect count == 100_000
 }
 
-test "nor does a key that's only mentioned" {
+test "a key that's only mentioned takes no room for a value" {
   (missing, held_back) = tasks.isolated(limits: hundred_megabytes, () => {
     var table = Pages.new()
     _ = table.define(-1, [7; 16_384], 0, List.filled_by(100_000, key => Mention<Int, Int> {
@@ -160,15 +169,12 @@ fn run_pages(steps: [PageStep]) -> Int {
     }
   }
 
-  listed += (copy table).finish_partial().held_back.size
-
-  values = table.finish() catch unresolved { return listed + unresolved.missing.size }
-  listed + values.size
+  listed + listed_by_finishes(table)
 }
 
 test "memory follows the values that are passed, and not the size of their type" (
   steps: PageSteps,
 ) {
-  memory = (1 << 20) + 6 * steps.sum(step => step.bytes())
-  _ = tasks.isolated(limits: tasks.Limits { memory }, () => run_pages(steps))
+  limits = limits_for(steps.sum(step => step.bytes()))
+  _ = tasks.isolated(limits: limits, () => run_pages(steps))
 }
