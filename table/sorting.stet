@@ -49,5 +49,11 @@ fn Table.sorted_keys(self, nodes: [Size]) -> List<K> {
   var keys: List<K> = nodes.map(node => copy @slots.key_at(node))
   proof keys_are_ordered<K>()
   keys.sort()
+
+  // This keeps the proof quick for tuples with a list in them.
+  prove every j in 0..keys.size {
+    every i in 0..j { not keys[j] < keys[i] }
+  }
+
   keys
 }
