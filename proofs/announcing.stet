@@ -24,7 +24,7 @@ proof fn groups_carry_over<K: Key + Ordered + Copy + Owned, V: Owned, L: Ordered
 
   claim table.are_groups_in_order(announced)
   claim table.keeps_cycles_together(announced)
-  claim table.leads_only_to_complete(announced)
+  claim table.leads_only_backward(announced)
 
   prove every j, group in announced {
     every a in group {

@@ -59,7 +59,7 @@ fn takes_definition<K: Key + Ordered + Copy + Owned, V: Copy + Owned, L: Ordered
   claim succeeds and result
 
   var table = Table<K, V, L>.new()
-  _ = table.define(key, value, at, mentions)
+  _ = define(edit table, key, value, at, mentions)
   table.use(key, at)
   if table.status(key) == :undefined or table.uses(key).is_empty() { return false }
   if table.get(key) is none or table.defined_at(key) is none { return false }
@@ -85,4 +85,17 @@ fn is_taken_in<K: Key + Ordered + Copy + Owned, V: Owned, L: Ordered + Copy + Ow
   groups = table.add_table(edit other)
   (table.get(key) is not none) == was_defined
     and not (was_complete and groups.any(group => group.has(key)))
+}
+
+// `define` doesn't claim this itself, but an importer can rely on its following from what it does.
+fn define<K: Key + Ordered + Copy + Owned, V: Owned, L: Ordered + Copy + Owned>(
+  edit table: Table<K, V, L>,
+  key: K,
+  take value: V,
+  at: L,
+  mentions: [Mention<K, L>],
+) -> List<List<K>> {
+  claim if succeeds { table.puts_dependencies_first(result, old table) }
+
+  table.define(key, value, at, mentions)
 }

@@ -100,9 +100,7 @@ pub spec fn Table.is_held_back(self, held: HeldBack<K, V, L>) -> Bool {
 
 // Whether some groups follow all the rules for what `define` and `add_table` return.
 pub spec fn Table.is_announcement(self, groups: [List<K>]) -> Bool {
-  @are_groups_in_order(groups)
-    and @keeps_cycles_together(groups)
-    and @leads_only_to_complete(groups)
+  @are_groups_in_order(groups) and @keeps_cycles_together(groups) and @leads_only_backward(groups)
 }
 
 // Whether each group is sorted and its keys all lead to each other, and no key is in a later group
@@ -135,12 +133,16 @@ pub spec fn Table.keeps_cycles_together(self, groups: [List<K>]) -> Bool {
   }
 }
 
-// Whether all that the groups lead to is complete.
-pub spec fn Table.leads_only_to_complete(self, groups: [List<K>]) -> Bool {
-  every group in groups {
+// Whether all else that a group leads to is complete, and is in an earlier group if it's in any.
+pub spec fn Table.leads_only_backward(self, groups: [List<K>]) -> Bool {
+  every j, group in groups {
     every a in group {
       every b: K {
-        if @leads_to(a, b) { @is_complete(b) }
+        if @leads_to(a, b) and not group.has(b) {
+          @is_complete(b)
+            and ((any earlier in groups[..j] { earlier.has(b) })
+              or not groups.any(other => other.has(b)))
+        }
       }
     }
   }
