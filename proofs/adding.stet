@@ -187,7 +187,6 @@ proof fn Addition.has_room(self) {
 
   undefined_has_no_links(@links, @tracker)
   undefined_has_no_links(@second.links, @second.tracker)
-  @use_counts_fit()
 }
 
 // The table's own claims hold again once the links have moved, and the tracker has adopted the
@@ -237,17 +236,6 @@ proof fn undefined_has_no_links(links: Links, tracker: Tracker) {
   require tracing.are_in_step(links, tracker)
   claim every node, outgoing in links.outgoing() {
     tracker.status(node) != :undefined or outgoing.is_empty()
-  }
-}
-
-proof fn Addition.use_counts_fit(self) {
-  require @is_valid()
-  claim every n, links in @second.links.outgoing() {
-    every link in links {
-      link.to < @second.slots.size and @moved.earlier_uses[link.to] + link.use_count <= 1 << 56
-    }
-  } by {
-    link_finds_its_uses(@second.links.outgoing(), @second.slots, n, link)
   }
 }
 

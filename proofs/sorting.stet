@@ -22,11 +22,10 @@ proof fn keys_are_ordered<K: Key + Ordered>() {
   }
 }
 
-// So a sort can compare items by their keys.
+// So a sort can compare items by their keys. For tuples with a list in them, this too has to be
+// asked by itself.
 proof fn can_sort_by_key<T, K: Key + Ordered>(items: [T], key_of: pure fn(T) -> read K) {
   claim is_strict_weak_order(items, (a, b) => key_of(a) < key_of(b))
-
-  keys_are_ordered<K>()
 }
 
 // Whether no two items have the same key.
@@ -45,6 +44,4 @@ proof fn sorted_keys_ascend<T, K: Key + Ordered>(items: [T], key_of: pure fn(T) 
   }
 
   claim items.strictly_sorted((a, b) => key_of(a) < key_of(b))
-
-  keys_are_ordered<K>()
 }
