@@ -18,6 +18,6 @@ inline fn Table.announce(
   }
 
   announced = groups.map(group => @sorted_keys(group))
-  proof groups_carry_over(self, announced, groups, unsettled)
+  proof @groups_carry_over(announced, groups, unsettled)
   announced
 }
