@@ -1,4 +1,8 @@
 // The terms and lemmas that the proofs of sorting use.
+//
+// A sort by key has `can_sort_by_key` before it and `sorted_keys_ascend` after it. Those three
+// lines aren't a helper, since it would make `finish_partial` short enough for an importer's proofs
+// to look inside, and then some don't pass. slow/importer_empty_tuple.sh has one.
 
 part of forwardrefs
 
@@ -45,3 +49,13 @@ proof fn sorted_keys_ascend<T, K: Key + Ordered>(items: [T], key_of: pure fn(T) 
 
   claim items.strictly_sorted((a, b) => key_of(a) < key_of(b))
 }
+
+// The keys that are sorted by. They have names since the prover can't follow a closure that's
+// passed to a lemma and returns `()`, which a key may be.
+fn duplicate_key<K, L>(duplicate: Duplicate<K, L>) -> read K { duplicate.key }
+
+fn missing_key<K, L>(missing: Missing<K, L>) -> read K { missing.key }
+
+fn held_key<K: Owned, V, L>(held: HeldBack<K, V, L>) -> read K { held.key }
+
+fn entry_key<K, V>(entry: (K, V)) -> read K { entry.0 }

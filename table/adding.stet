@@ -80,7 +80,7 @@ fn Table.duplicates_in(self, other: Table<K, V, L>) -> List<Duplicate<K, L>> {
 
   var duplicates = List<Duplicate<K, L>>()
   for key, slot in other.slots {
-    invariant has_distinct_keys(duplicates, found => found.key)
+    invariant has_distinct_keys(duplicates, duplicate_key)
     invariant every found in duplicates { @is_duplicate(other, found) and not _rest.has(found.key) }
     invariant every both: K {
       if @get(both) is not none and other.get(both) is not none and not _rest.has(both) {
@@ -93,7 +93,9 @@ fn Table.duplicates_in(self, other: Table<K, V, L>) -> List<Duplicate<K, L>> {
     }
   }
 
-  sort_by_key(edit duplicates, found => found.key)
+  proof can_sort_by_key(duplicates, duplicate_key)
+  duplicates.sort_with((a, b) => a.key < b.key)
+  proof sorted_keys_ascend(duplicates, duplicate_key)
   duplicates
 }
 

@@ -30,7 +30,7 @@ pub fn Table.missing(self) -> List<Missing<K, L>> {
       identical(found.places, @uses(found.key).map(use => use.at).sorted())
     }
 
-    invariant has_distinct_keys(missing, found => found.key)
+    invariant has_distinct_keys(missing, missing_key)
     invariant every other: K {
       if @is_missing(other) and not _rest.has(other) {
         any found in missing { found.key == other }
@@ -42,7 +42,9 @@ pub fn Table.missing(self) -> List<Missing<K, L>> {
     }
   }
 
-  sort_by_key(edit missing, found => found.key)
+  proof can_sort_by_key(missing, missing_key)
+  missing.sort_with((a, b) => a.key < b.key)
+  proof sorted_keys_ascend(missing, missing_key)
   missing
 }
 
@@ -125,8 +127,7 @@ pub fn Table.finish_partial(take self) -> Partial<K, V, L> {
   routes = @routes()
   var complete = List<(K, V)>(), held_back = List<HeldBack<K, V, L>>()
   for node, (key, slot) in take @slots.into_list() {
-    invariant has_distinct_keys(complete, entry => entry.0)
-      and has_distinct_keys(held_back, held => held.key)
+    invariant has_distinct_keys(complete, entry_key) and has_distinct_keys(held_back, held_key)
     invariant every entry in complete {
       table.is_before(entry.0, node)
         and table.is_complete(entry.0)
@@ -155,7 +156,9 @@ pub fn Table.finish_partial(take self) -> Partial<K, V, L> {
     }
   }
 
-  sort_by_key(edit held_back, held => held.key)
+  proof can_sort_by_key(held_back, held_key)
+  held_back.sort_with((a, b) => a.key < b.key)
+  proof sorted_keys_ascend(held_back, held_key)
   Partial { complete: sorted_map(complete), held_back, missing }
 }
 
