@@ -55,6 +55,8 @@ proof fn Table.order_carries_over(
       prove groups[i].has(from) and groups[j].has(to)
       prove from != to and not @tracker.graph[from].has(to)
       prove not groups[i].has(to) and not completion.is_released(groups[..i], unsettled, to)
+
+      // What a group leads to is in it or was released before it, and `to` is neither.
       prove not paths.leads_to(@tracker.graph, from, to)
     }
   }
